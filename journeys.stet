@@ -1,0 +1,3 @@
+// Finds journeys through a network whose links are only open at given times.
+
+pub module
