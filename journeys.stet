@@ -4,7 +4,39 @@
 
 pub module
 
-part network
+part network, search
 
 // One use of a link, such as a sailing. It only goes one way, and it may take no time at all.
 pub data Connection<Node: Key + Copy + Owned> { from: Node, to: Node, departs: Int, arrives: Int }
+
+// A query named a node that isn't in the network.
+pub data UnknownNode<Node: Key + Copy + Owned> { node: Node }
+
+UnknownNode<Node: Key + Copy + Owned + Shown> is Shown {
+  fn text(self) -> Text { "{@node} isn't in the network" }
+}
+
+// Returns every node that something ready at `from` can get to by the deadline, with its earliest
+// arrival there. That includes `from` itself. The nodes are in the order of `change_times`.
+pub fn Network.reachable(
+  self,
+  from: Node,
+  ready: Int,
+  deadline: Int = Int.max_value(),
+) -> Map<Node, Int> fails UnknownNode<Node> {
+  origin = @stop_of(from)
+  var arrivals = Map<Node, Int>()
+  if deadline < ready { return arrivals }
+
+  var search = Search.new(self, origin, deadline)
+  search.leave_from(ready)
+  for stop, best in search.best {
+    if stop == origin {
+      arrivals[from] = ready
+    } else if best is some(found) {
+      arrivals[@change_times.key_at(stop)] = found.arrives
+    }
+  }
+
+  arrivals
+}

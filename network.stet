@@ -58,3 +58,7 @@ pub fn Network.new(
 
   Network { change_times, connections, boards }
 }
+
+fn Network.stop_of(self, node: Node) -> Size fails UnknownNode<Node> {
+  @change_times.position(node) else fail UnknownNode { node }
+}

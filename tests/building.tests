@@ -1,10 +1,7 @@
 import journeys { Connection, Network }
+import ./ferries { sailing }
 
 fn two_ports(change_time: Int) -> Map<Text, Int> { Map.of_pairs([("a", 0), ("b", change_time)]) }
-
-fn sailing(from: Text, to: Text, departs: Int, arrives: Int) -> Connection<Text> {
-  Connection { from, to, departs, arrives }
-}
 
 fn refusal(change_times: Map<Text, Int>, connections: List<Connection<Text>>) -> Text? {
   _ = Network.new(change_times, connections) catch e { return "{e}" }

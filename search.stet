@@ -1,0 +1,69 @@
+// The search behind every query. It spreads out from one stop, breadth first, and takes each
+// connection at most once. It doesn't visit them in order of time, so ties and connections that
+// take no time need no special care.
+//
+// A search can be resumed with an earlier start, since being ready sooner only adds choices. That's
+// how a whole profile costs no more than one pass over its connections.
+
+part of journeys
+
+type Search<Node: Key + Copy + Owned> {
+  network: read Network<Node>,
+  origin: Size,
+  // Connections that arrive after this are ignored.
+  deadline: Int,
+  // Each arrival that was the earliest at its stop when it was found. This is also the queue.
+  steps: List<Step>,
+  // How many of the steps have had their onward connections taken.
+  followed: Size,
+  // For each stop, the earliest arrival so far.
+  best: List<Best?>,
+  // For each stop, the time from which all that leaves it has been taken. These are i128s because
+  // an arrival plus a change time may not fit in an Int.
+  taken_from: List<i128>,
+}
+
+// An arrival by one connection. `previous` is the step that led to it, or none for a first leg.
+data Step { connection: Size, stop: Size, arrives: Int, previous: Size? }
+
+data Best { arrives: Int, step: Size }
+
+fn Search.new(network: Network<Node>, origin: Size, deadline: Int) -> Search<Node> {
+  Search {
+    network,
+    origin,
+    deadline,
+    steps: [],
+    followed: 0,
+    best: List<Best?>.filled(network.boards.size, none),
+    taken_from: List.filled(network.boards.size, i128(deadline) + 1),
+  }
+}
+
+// Extends the search to every journey that leaves the origin at `ready` or later.
+fn Search.leave_from(edit self, ready: Int) {
+  @take_departures(@origin, ready, none)
+  while @followed < @steps.size {
+    step = @steps[@followed]
+    change_time = @network.change_times.value_at(step.stop)
+    @take_departures(step.stop, i128(step.arrives) + change_time, @followed)
+    @followed += 1
+  }
+}
+
+// Takes each connection that leaves a stop at `ready` or later, unless it was taken before.
+fn Search.take_departures(edit self, stop: Size, ready: i128, previous: Size?) {
+  taken_from = @taken_from[stop]
+  if ready >= taken_from { return }
+
+  board = @network.boards[stop][..]
+  for at in board.partition_point(departure => departure.departs < ready)..board.size {
+    Departure { connection, to, departs, arrives } = board[at]
+    if departs >= taken_from { break }
+    if arrives > @deadline or (@best[to] is some(best) and best.arrives <= arrives) { continue }
+    @best[to] = Best { arrives, step: @steps.size }
+    @steps.push(Step { connection, stop: to, arrives, previous })
+  }
+
+  @taken_from[stop] = ready
+}

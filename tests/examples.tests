@@ -1,0 +1,22 @@
+import journeys { UnknownNode }
+import ./ferries { ferries }
+
+test "reachable gives the earliest arrival at each node, with no change time at either end" {
+  expect ferries().reachable("port", 100)
+    == Map.of_pairs([("port", 100), ("hub", 130), ("isle", 170)])
+}
+
+test "a connection can be caught when the change time is just up, and no sooner" {
+  expect ferries().reachable("port", 101).get("isle") == 200
+}
+
+test "reachable leaves out what's beyond the deadline" {
+  expect ferries().reachable("port", 100, 169).keys() == ["port", "hub"]
+  expect ferries().reachable("port", 100, 170).keys() == ["port", "hub", "isle"]
+  expect ferries().reachable("port", 100, 99).is_empty()
+}
+
+test "a query about an unknown node fails" {
+  expect ferries().reachable("moon", 0) fails UnknownNode { node: "moon" }
+  expect "{UnknownNode<Text> { node: "moon" }}" == "moon isn't in the network"
+}

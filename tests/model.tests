@@ -1,0 +1,89 @@
+// Compares each query with a model that lists every journey in a small network. The model is
+// written from the spec, and calls nothing in the package.
+import journeys { Connection, Network }
+import random
+
+const node_count = 4
+
+// `times` are the times that connections and queries use, in order.
+data World { change_times: Map<Int, Int>, connections: List<Connection<Int>>, times: List<Int> }
+
+// Few times are used, so that ties, cycles and connections that take no time are common. One world
+// in four is at the very ends of Int's range.
+fn make_world(seed: u64) -> World {
+  var rng = random.new(seed)
+  (low, high) = (Int.min_value(), Int.max_value())
+  is_extreme = rng.below(4) == 0
+  times: List<Int> = if is_extreme {
+    [low, low + 1, -1, 0, high - 1, high]
+  } else {
+    List.filled_by(rng.between(2, 9), time => time - 2)
+  }
+
+  changes = [0, 0, 1, if is_extreme { high } else { 2 }]
+  var world = World { change_times: Map(), connections: [], times }
+  for node in reverse 0..node_count { world.change_times[node] = changes[rng.below(changes.size)] }
+  for _ in 0..rng.below(15) {
+    start = rng.below(times.size)
+    world.connections.push(Connection {
+      from: rng.below(node_count),
+      to: rng.below(node_count),
+      departs: times[start],
+      arrives: times[min(start + rng.below(4), times.size - 1)],
+    })
+  }
+
+  world
+}
+
+data Trip { to: Int, departs: Int, arrives: Int, legs: List<Size> }
+
+// Lists every way to leave a node that uses no connection twice.
+fn World.trips_from(self, from: Int) -> List<Trip> {
+  var trips = List<Trip>(), done = 0
+  for leg, first in @connections {
+    if first.from == from {
+      trips.push(Trip { to: first.to, departs: first.departs, arrives: first.arrives, legs: [leg] })
+    }
+  }
+
+  while done < trips.size {
+    trip = trips[done]
+    done += 1
+    for leg, next in @connections {
+      if next.from != trip.to or trip.legs.has(leg) { continue }
+      if next.departs < i128(trip.arrives) + @change_times[trip.to] { continue }
+      trips.push(Trip { ..trip, to: next.to, arrives: next.arrives, legs: trip.legs + [leg] })
+    }
+  }
+
+  trips
+}
+
+// Runs a check for each origin in several worlds.
+fn in_worlds<E>(seed: u64, check: fn(World, Network<Int>, Int) fails E) {
+  for offset in 0..4 {
+    world = make_world(seed +% u64(offset) *% 1_000_003)
+    network = Network.new(world.change_times, world.connections)
+    for from in 0..node_count { check(world, network, from) }
+  }
+}
+
+test "reachable agrees with the model" (seed: u64) {
+  in_worlds(seed, (world, network, from) => {
+    trips = world.trips_from(from)
+    for ready in world.times {
+      for deadline in world.times {
+        var expected = Map<Int, Int>()
+        if ready <= deadline { expected[from] = ready }
+        for trip in trips {
+          if trip.departs >= ready and trip.arrives <= (expected.get(trip.to) else deadline) {
+            expected[trip.to] = trip.arrives
+          }
+        }
+
+        expect network.reachable(from, ready, deadline) == expected
+      }
+    }
+  })
+}
