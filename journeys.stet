@@ -9,11 +9,26 @@ part network, search
 // One use of a link, such as a sailing. It only goes one way, and it may take no time at all.
 pub data Connection<Node: Key + Copy + Owned> { from: Node, to: Node, departs: Int, arrives: Int }
 
+// `legs` has the position of each connection in the network's list, in the order they're taken.
+// A journey from a node to itself has no legs, and takes no time.
+pub data Journey { departs: Int, arrives: Int, legs: List<Size> }
+
 // A query named a node that isn't in the network.
 pub data UnknownNode<Node: Key + Copy + Owned> { node: Node }
 
 UnknownNode<Node: Key + Copy + Owned + Shown> is Shown {
   fn text(self) -> Text { "{@node} isn't in the network" }
+}
+
+// Returns the journey that leaves last and still arrives by the deadline, or none if nothing does.
+// Of those that leave then, it's one that arrives first.
+pub fn Network.latest_departure(self, from: Node, to: Node, deadline: Int) -> Journey?
+    fails UnknownNode<Node> {
+  (origin, target) = (@stop_of(from), @stop_of(to))
+  if origin == target { return staying_put(deadline) }
+
+  var search = Search.new(self, origin, deadline)
+  search.next_journey(target, Int.min_value())
 }
 
 // Returns every node that something ready at `from` can get to by the deadline, with its earliest
@@ -40,3 +55,5 @@ pub fn Network.reachable(
 
   arrivals
 }
+
+fn staying_put(time: Int) -> Journey { Journey { departs: time, arrives: time, legs: [] } }

@@ -12,6 +12,8 @@ type Search<Node: Key + Copy + Owned> {
   origin: Size,
   // Connections that arrive after this are ignored.
   deadline: Int,
+  // The journeys that leave the origin at this time or later have been searched.
+  ready: i128,
   // Each arrival that was the earliest at its stop when it was found. This is also the queue.
   steps: List<Step>,
   // How many of the steps have had their onward connections taken.
@@ -33,6 +35,7 @@ fn Search.new(network: Network<Node>, origin: Size, deadline: Int) -> Search<Nod
     network,
     origin,
     deadline,
+    ready: i128(deadline) + 1,
     steps: [],
     followed: 0,
     best: List<Best?>.filled(network.boards.size, none),
@@ -40,8 +43,44 @@ fn Search.new(network: Network<Node>, origin: Size, deadline: Int) -> Search<Nod
   }
 }
 
+// Moves the start back through the origin's departures, as far as `limit`, until the target is
+// reached sooner than before. So successive calls give the worthwhile journeys, latest first.
+fn Search.next_journey(edit self, target: Size, limit: Int) -> Journey? {
+  before = @best[target]
+  while @previous_departure() is some(departs) and departs >= limit {
+    @leave_from(departs)
+    if @best[target] is some(best) and some(best) != before {
+      return Journey { departs, arrives: best.arrives, legs: @legs_to(best.step) }
+    }
+  }
+
+  none
+}
+
+// Returns the last time that something leaves the origin, before the times that have been searched.
+fn Search.previous_departure(self) -> Int? {
+  board = @network.boards[@origin][..]
+  count = board.partition_point(departure => departure.departs < @ready)
+  if count == 0 { none } else { board[count - 1].departs }
+}
+
+// Returns the connections that lead from the origin to a step.
+fn Search.legs_to(self, last: Size) -> List<Size> {
+  var legs: List<Size> = [@steps[last].connection], at = last
+  while @steps[at].previous is some(previous) {
+    legs.push(@steps[previous].connection)
+    at = previous
+  }
+
+  legs.reverse()
+  legs
+}
+
 // Extends the search to every journey that leaves the origin at `ready` or later.
 fn Search.leave_from(edit self, ready: Int) {
+  require ready < @ready
+
+  @ready = ready
   @take_departures(@origin, ready, none)
   while @followed < @steps.size {
     step = @steps[@followed]

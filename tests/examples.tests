@@ -1,4 +1,4 @@
-import journeys { UnknownNode }
+import journeys { Journey, UnknownNode }
 import ./ferries { ferries }
 
 test "reachable gives the earliest arrival at each node, with no change time at either end" {
@@ -16,7 +16,17 @@ test "reachable leaves out what's beyond the deadline" {
   expect ferries().reachable("port", 100, 99).is_empty()
 }
 
+test "the latest departure may arrive exactly at the deadline" {
+  expect ferries().latest_departure("port", "isle", 200)
+    == Journey { departs: 120, arrives: 200, legs: [1, 3] }
+  expect ferries().latest_departure("port", "isle", 199)
+    == Journey { departs: 100, arrives: 170, legs: [0, 2] }
+  expect ferries().latest_departure("port", "isle", 169) is none
+}
+
 test "a query about an unknown node fails" {
   expect ferries().reachable("moon", 0) fails UnknownNode { node: "moon" }
+  (from, to) = each(("moon", "port"), ("port", "moon"), ("moon", "moon"))
+  expect ferries().latest_departure(from, to, 0) fails UnknownNode { node: "moon" }
   expect "{UnknownNode<Text> { node: "moon" }}" == "moon isn't in the network"
 }

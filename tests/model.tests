@@ -1,6 +1,6 @@
 // Compares each query with a model that lists every journey in a small network. The model is
 // written from the spec, and calls nothing in the package.
-import journeys { Connection, Network }
+import journeys { Connection, Journey, Network }
 import random
 
 const node_count = 4
@@ -60,6 +60,25 @@ fn World.trips_from(self, from: Int) -> List<Trip> {
   trips
 }
 
+// Lists the trips between two nodes. To get from a node to itself, staying put is one of them.
+fn World.trips_between(self, from: Int, to: Int) -> List<Trip> {
+  trips = @trips_from(from).filter(trip => trip.to == to)
+  if from != to { return trips }
+  trips + @times.map(time => Trip { to, departs: time, arrives: time, legs: [] })
+}
+
+// Checks that an answer is one of the trips, has the expected times, and has no more legs than any
+// other trip with those times.
+fn expect_answer(answer: Journey?, expected: Trip?, trips: [Trip]) {
+  expect (answer is none) == (expected is none)
+  journey = answer else return
+  best = expected else return
+  expect (journey.departs, journey.arrives) == (best.departs, best.arrives)
+  ties = trips.filter(trip => trip.departs == best.departs and trip.arrives == best.arrives)
+  expect ties.any(trip => trip.legs == journey.legs)
+  expect ties.all(trip => trip.legs.size >= journey.legs.size)
+}
+
 // Runs a check for each origin in several worlds.
 fn in_worlds<E>(seed: u64, check: fn(World, Network<Int>, Int) fails E) {
   for offset in 0..4 {
@@ -83,6 +102,19 @@ test "reachable agrees with the model" (seed: u64) {
         }
 
         expect network.reachable(from, ready, deadline) == expected
+      }
+    }
+  })
+}
+
+test "latest_departure agrees with the model" (seed: u64) {
+  in_worlds(seed, (world, network, from) => {
+    for to in 0..node_count {
+      trips = world.trips_between(from, to)
+      for deadline in world.times {
+        in_time = trips.filter(trip => trip.arrives <= deadline)
+        expected = in_time.min_by(trip => (-i128(trip.departs), trip.arrives))
+        expect_answer(network.latest_departure(from, to, deadline), expected, trips)
       }
     }
   })
