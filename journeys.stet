@@ -20,6 +20,17 @@ UnknownNode<Node: Key + Copy + Owned + Shown> is Shown {
   fn text(self) -> Text { "{@node} isn't in the network" }
 }
 
+// Returns the journey that arrives first for something that's ready to leave at `ready`, or none if
+// there's no way. Of those that arrive then, it's one that leaves last.
+pub fn Network.earliest_arrival(self, from: Node, to: Node, ready: Int) -> Journey?
+    fails UnknownNode<Node> {
+  (origin, target) = (@stop_of(from), @stop_of(to))
+  if origin == target { return staying_put(ready) }
+
+  var search = Search.new(self, origin, try @first_arrival(origin, target, ready))
+  search.next_journey(target, ready)
+}
+
 // Returns the journey that leaves last and still arrives by the deadline, or none if nothing does.
 // Of those that leave then, it's one that arrives first.
 pub fn Network.latest_departure(self, from: Node, to: Node, deadline: Int) -> Journey?

@@ -9,6 +9,8 @@ pub type Network<Node: Key + Copy + Owned> {
   pub readonly connections: List<Connection<Node>>,
   // For each stop, what leaves it, in order of departure.
   boards: List<List<Departure>>,
+  // When each connection leaves, in order. It only decides how far ahead a search looks first.
+  departure_times: List<Int>,
 }
 
 // A connection as a search reads it. `connection` is its position in the caller's list.
@@ -56,7 +58,10 @@ pub fn Network.new(
 
   for edit board in boards { board.sort_by_int(departure => departure.departs) }
 
-  Network { change_times, connections, boards }
+  var departure_times = connections.map(connection => connection.departs)
+  departure_times.sort_by_int(time => time)
+
+  Network { change_times, connections, boards, departure_times }
 }
 
 fn Network.stop_of(self, node: Node) -> Size fails UnknownNode<Node> {

@@ -106,3 +106,27 @@ fn Search.take_departures(edit self, stop: Size, ready: i128, previous: Size?) {
 
   @taken_from[stop] = ready
 }
+
+// Returns the earliest arrival at another stop. A search with no deadline would read the rest of
+// the timetable, so this one looks twice as far ahead each time, until it finds something.
+fn Network.first_arrival(self, origin: Size, target: Size, ready: Int) -> Int? {
+  ahead = @departure_times[@departure_times.partition_point(time => time < ready)..]
+
+  // Setting up a search visits every stop, so there's no gain in looking at fewer connections.
+  var count = @boards.size + 1
+  while count < ahead.size {
+    if @arrival_by(origin, target, ready, ahead[count]) is some(arrives) { return arrives }
+    count *= 2
+  }
+
+  @arrival_by(origin, target, ready, Int.max_value())
+}
+
+// Returns the earliest arrival at another stop, if that's by the deadline.
+fn Network.arrival_by(self, origin: Size, target: Size, ready: Int, deadline: Int) -> Int? {
+  if deadline < ready { return none }
+
+  var search = Search.new(self, origin, deadline)
+  search.leave_from(ready)
+  search.best[target]?.arrives
+}

@@ -16,6 +16,26 @@ test "reachable leaves out what's beyond the deadline" {
   expect ferries().reachable("port", 100, 99).is_empty()
 }
 
+test "the earliest arrival may need a change, or a wait for a faster connection" {
+  expect ferries().earliest_arrival("port", "isle", 0)
+    == Journey { departs: 100, arrives: 170, legs: [0, 2] }
+  expect ferries().earliest_arrival("port", "isle", 101)
+    == Journey { departs: 120, arrives: 200, legs: [1, 3] }
+  expect ferries().earliest_arrival("port", "isle", 121)
+    == Journey { departs: 300, arrives: 340, legs: [5] }
+}
+
+test "there's no journey after the last departure, or against a one-way link" {
+  expect ferries().earliest_arrival("port", "isle", 301) is none
+  expect ferries().earliest_arrival("port", "rock", 0) is none
+}
+
+test "a journey from a node to itself takes no time" {
+  stay = Journey { departs: 7, arrives: 7, legs: [] }
+  expect ferries().earliest_arrival("hub", "hub", 7) == stay
+  expect ferries().latest_departure("hub", "hub", 7) == stay
+}
+
 test "the latest departure may arrive exactly at the deadline" {
   expect ferries().latest_departure("port", "isle", 200)
     == Journey { departs: 120, arrives: 200, legs: [1, 3] }
@@ -28,5 +48,6 @@ test "a query about an unknown node fails" {
   expect ferries().reachable("moon", 0) fails UnknownNode { node: "moon" }
   (from, to) = each(("moon", "port"), ("port", "moon"), ("moon", "moon"))
   expect ferries().latest_departure(from, to, 0) fails UnknownNode { node: "moon" }
+  expect ferries().earliest_arrival(from, to, 0) fails UnknownNode { node: "moon" }
   expect "{UnknownNode<Text> { node: "moon" }}" == "moon isn't in the network"
 }

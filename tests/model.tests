@@ -119,3 +119,16 @@ test "latest_departure agrees with the model" (seed: u64) {
     }
   })
 }
+
+test "earliest_arrival agrees with the model" (seed: u64) {
+  in_worlds(seed, (world, network, from) => {
+    for to in 0..node_count {
+      trips = world.trips_between(from, to)
+      for ready in world.times {
+        catchable = trips.filter(trip => trip.departs >= ready)
+        expected = catchable.min_by(trip => (trip.arrives, -i128(trip.departs)))
+        expect_answer(network.earliest_arrival(from, to, ready), expected, trips)
+      }
+    }
+  })
+}
