@@ -42,6 +42,21 @@ pub fn Network.latest_departure(self, from: Node, to: Node, deadline: Int) -> Jo
   search.next_journey(target, Int.min_value())
 }
 
+// Returns a journey for each worthwhile departure from `first` to `last` inclusive, in order. A
+// journey is worthwhile unless another leaves no earlier and arrives sooner, or leaves later and
+// arrives no later, even if that one leaves after `last`. No departure is worthwhile from a node to
+// itself.
+pub fn Network.profile(self, from: Node, to: Node, first: Int, last: Int) -> List<Journey>
+    fails UnknownNode<Node> {
+  (origin, target) = (@stop_of(from), @stop_of(to))
+  if origin == target or last < first { return [] }
+
+  // The first arrival of what leaves after the period beats everything that arrives later.
+  after = if last < Int.max_value() { @first_arrival(origin, target, last + 1) } else { none }
+  found = @worthwhile_journeys(origin, target, first, after else Int.max_value())
+  found.filter(journey => journey.departs <= last)
+}
+
 // Returns every node that something ready at `from` can get to by the deadline, with its earliest
 // arrival there. That includes `from` itself. The nodes are in the order of `change_times`.
 pub fn Network.reachable(

@@ -107,6 +107,21 @@ fn Search.take_departures(edit self, stop: Size, ready: i128, previous: Size?) {
   @taken_from[stop] = ready
 }
 
+// Returns the worthwhile journeys to another stop that fit between two times, in order. No two of
+// them can share a connection, so their legs take no more room than the timetable.
+fn Network.worthwhile_journeys(
+  self,
+  origin: Size,
+  target: Size,
+  ready: Int,
+  deadline: Int,
+) -> List<Journey> {
+  var search = Search.new(self, origin, deadline), found = List<Journey>()
+  while search.next_journey(target, ready) is some(journey) { found.push(journey) }
+  found.reverse()
+  found
+}
+
 // Returns the earliest arrival at another stop. A search with no deadline would read the rest of
 // the timetable, so this one looks twice as far ahead each time, until it finds something.
 fn Network.first_arrival(self, origin: Size, target: Size, ready: Int) -> Int? {

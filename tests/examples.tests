@@ -1,5 +1,5 @@
-import journeys { Journey, UnknownNode }
-import ./ferries { ferries }
+import journeys { Journey, Network, UnknownNode }
+import ./ferries { ferries, sailing }
 
 test "reachable gives the earliest arrival at each node, with no change time at either end" {
   expect ferries().reachable("port", 100)
@@ -44,10 +44,32 @@ test "the latest departure may arrive exactly at the deadline" {
   expect ferries().latest_departure("port", "isle", 169) is none
 }
 
+test "a profile omits a sailing that another journey overtakes" {
+  expect ferries().profile("port", "isle", 100, 300) == [
+    Journey { departs: 100, arrives: 170, legs: [0, 2] },
+    Journey { departs: 120, arrives: 200, legs: [1, 3] },
+    Journey { departs: 300, arrives: 340, legs: [5] },
+  ]
+}
+
+test "a journey that leaves after the period can beat one inside it" {
+  expect ferries().profile("port", "isle", 105, 115).is_empty()
+}
+
+test "of two journeys that arrive together, a profile has only the later" {
+  network = Network<Text>.new(Map.of_pairs([("a", 0), ("b", 0)]), [
+    sailing("a", "b", 2, 9),
+    sailing("a", "b", 1, 9),
+  ])
+
+  expect network.profile("a", "b", 0, 9) == [Journey { departs: 2, arrives: 9, legs: [0] }]
+}
+
 test "a query about an unknown node fails" {
   expect ferries().reachable("moon", 0) fails UnknownNode { node: "moon" }
   (from, to) = each(("moon", "port"), ("port", "moon"), ("moon", "moon"))
   expect ferries().latest_departure(from, to, 0) fails UnknownNode { node: "moon" }
   expect ferries().earliest_arrival(from, to, 0) fails UnknownNode { node: "moon" }
+  expect ferries().profile(from, to, 0, 9) fails UnknownNode { node: "moon" }
   expect "{UnknownNode<Text> { node: "moon" }}" == "moon isn't in the network"
 }

@@ -132,3 +132,27 @@ test "earliest_arrival agrees with the model" (seed: u64) {
     }
   })
 }
+
+fn beats(a: Trip, b: Trip) -> Bool {
+  (a.departs >= b.departs and a.arrives < b.arrives)
+    or (a.departs > b.departs and a.arrives <= b.arrives)
+}
+
+test "profile agrees with the model" (seed: u64) {
+  in_worlds(seed, (world, network, from) => {
+    for to in 0..node_count {
+      trips = if from == to { [] } else { world.trips_between(from, to) }
+      var worthwhile = trips.filter(trip => not trips.any(other => beats(other, trip)))
+      worthwhile.sort_by(trip => trip.departs)
+      worthwhile.dedup_by(trip => trip.departs)
+      for first in world.times {
+        for last in world.times {
+          expected = worthwhile.filter(trip => first <= trip.departs <= last)
+          profile = network.profile(from, to, first, last)
+          expect profile.size == expected.size
+          for at, journey in profile { expect_answer(journey, expected[at], trips) }
+        }
+      }
+    }
+  })
+}
