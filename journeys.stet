@@ -13,6 +13,9 @@ pub data Connection<Node: Key + Copy + Owned> { from: Node, to: Node, departs: I
 // A journey from a node to itself has no legs, and takes no time.
 pub data Journey { departs: Int, arrives: Int, legs: List<Size> }
 
+// It's an i128 because the difference of two Ints may not fit in one.
+pub fn Journey.duration(self) -> i128 { i128(@arrives) - @departs }
+
 // A query named a node that isn't in the network.
 pub data UnknownNode<Node: Key + Copy + Owned> { node: Node }
 
@@ -55,6 +58,23 @@ pub fn Network.profile(self, from: Node, to: Node, first: Int, last: Int) -> Lis
   after = if last < Int.max_value() { @first_arrival(origin, target, last + 1) } else { none }
   found = @worthwhile_journeys(origin, target, first, after else Int.max_value())
   found.filter(journey => journey.departs <= last)
+}
+
+// Returns the journey that takes the least time, of those that leave at `ready` or later and arrive
+// by the deadline, or none if nothing fits. Of those that take as long, it's one that leaves first.
+pub fn Network.quickest(
+  self,
+  from: Node,
+  to: Node,
+  ready: Int,
+  deadline: Int = Int.max_value(),
+) -> Journey? fails UnknownNode<Node> {
+  (origin, target) = (@stop_of(from), @stop_of(to))
+  if deadline < ready { return none }
+  if origin == target { return staying_put(ready) }
+
+  found = @worthwhile_journeys(origin, target, ready, deadline)
+  found.min_by(journey => journey.duration())
 }
 
 // Returns every node that something ready at `from` can get to by the deadline, with its earliest

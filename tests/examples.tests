@@ -65,11 +65,18 @@ test "of two journeys that arrive together, a profile has only the later" {
   expect network.profile("a", "b", 0, 9) == [Journey { departs: 2, arrives: 9, legs: [0] }]
 }
 
+test "the quickest journey needn't be the first to arrive" {
+  expect ferries().quickest("port", "isle", 0) == Journey { departs: 300, arrives: 340, legs: [5] }
+  expect ferries().quickest("port", "isle", 0, 339)?.duration() == 70
+  expect ferries().quickest("port", "isle", 101, 199) is none
+}
+
 test "a query about an unknown node fails" {
   expect ferries().reachable("moon", 0) fails UnknownNode { node: "moon" }
   (from, to) = each(("moon", "port"), ("port", "moon"), ("moon", "moon"))
   expect ferries().latest_departure(from, to, 0) fails UnknownNode { node: "moon" }
   expect ferries().earliest_arrival(from, to, 0) fails UnknownNode { node: "moon" }
   expect ferries().profile(from, to, 0, 9) fails UnknownNode { node: "moon" }
+  expect ferries().quickest(from, to, 0) fails UnknownNode { node: "moon" }
   expect "{UnknownNode<Text> { node: "moon" }}" == "moon isn't in the network"
 }

@@ -156,3 +156,18 @@ test "profile agrees with the model" (seed: u64) {
     }
   })
 }
+
+test "quickest agrees with the model" (seed: u64) {
+  in_worlds(seed, (world, network, from) => {
+    for to in 0..node_count {
+      trips = world.trips_between(from, to)
+      for ready in world.times {
+        for deadline in world.times {
+          fitting = trips.filter(trip => trip.departs >= ready and trip.arrives <= deadline)
+          expected = fitting.min_by(trip => (i128(trip.arrives) - trip.departs, trip.departs))
+          expect_answer(network.quickest(from, to, ready, deadline), expected, trips)
+        }
+      }
+    }
+  })
+}
