@@ -12,6 +12,17 @@ pub type Network<Node: Key + Copy + Owned> {
   // When each connection leaves, in order. It only decides how far ahead a search looks first.
   departure_times: List<Int>,
 }
+  claim every _, change_time in @change_times { change_time >= 0 }
+  claim every connection in @connections { is_usable(connection, @change_times) }
+  // The boards have every connection, each at its own stop, and nothing else.
+  claim @boards.size == @change_times.size
+  claim every stop, board in @boards {
+    every departure in board { describes(departure, stop, @change_times, @connections) }
+  }
+  claim every index, connection in @connections {
+    is_on_a_board(index, connection, @change_times, @boards)
+  }
+  claim every board in @boards { board.sorted((a, b) => a.departs < b.departs) }
 
 // A connection as a search reads it. `connection` is its position in the caller's list.
 data Departure { connection: Size, to: Size, departs: Int, arrives: Int }
@@ -39,12 +50,29 @@ pub fn Network.new(
   take change_times: Map<Node, Int>,
   take connections: List<Connection<Node>>,
 ) -> Network<Node> fails InvalidNetwork<Node> {
+  claim succeeds
+    == ((every _, change_time in old change_times { change_time >= 0 })
+      and every connection in old connections { is_usable(connection, old change_times) })
+  claim if succeeds {
+    identical(result.change_times, old change_times) and result.connections == old connections
+  }
+
   for node, change_time in change_times {
     if change_time < 0 { fail :negative_change_time(node) }
   }
 
   var boards = List.filled(change_times.size, List<Departure>())
   for index, connection in connections {
+    invariant boards.size == change_times.size
+    invariant every done in 0..index { is_usable(connections[done], change_times) }
+    invariant every stop, board in boards {
+      every departure in board { describes(departure, stop, change_times, connections) }
+    }
+
+    invariant every done in 0..index {
+      is_on_a_board(done, connections[done], change_times, boards)
+    }
+
     from = change_times.position(connection.from) else fail :unlisted_node(index, connection.from)
     to = change_times.position(connection.to) else fail :unlisted_node(index, connection.to)
     if connection.arrives < connection.departs { fail :arrives_before_departure(index) }
@@ -56,7 +84,14 @@ pub fn Network.new(
     })
   }
 
-  for edit board in boards { board.sort_by_int(departure => departure.departs) }
+  spec unsorted = boards
+  for stop in 0..boards.size {
+    invariant boards.size == unsorted.size
+    invariant every each, board in boards { is_permutation(board, unsorted[each]) }
+    invariant every done in 0..stop { boards[done].sorted((a, b) => a.departs < b.departs) }
+
+    boards[stop].sort_by_int(departure => departure.departs)
+  }
 
   var departure_times = connections.map(connection => connection.departs)
   departure_times.sort_by_int(time => time)
@@ -66,4 +101,41 @@ pub fn Network.new(
 
 fn Network.stop_of(self, node: Node) -> Size fails UnknownNode<Node> {
   @change_times.position(node) else fail UnknownNode { node }
+}
+
+// Whether a connection goes forward in time, between nodes that have change times.
+pub spec fn is_usable<Node: Key + Copy + Owned>(
+  connection: Connection<Node>,
+  change_times: Map<Node, Int>,
+) -> Bool {
+  change_times.has(connection.from)
+    and change_times.has(connection.to)
+    and connection.departs <= connection.arrives
+}
+
+// Whether an entry on a stop's board is true to the connection that it names.
+spec fn describes<Node: Key + Copy + Owned>(
+  departure: Departure,
+  stop: Int,
+  change_times: Map<Node, Int>,
+  connections: [Connection<Node>],
+) -> Bool {
+  connection = connections.get(departure.connection) else return false
+  change_times.position(connection.from) is some(from)
+    and from == stop
+    and change_times.position(connection.to) is some(to)
+    and to == departure.to
+    and connection.departs == departure.departs
+    and connection.arrives == departure.arrives
+}
+
+spec fn is_on_a_board<Node: Key + Copy + Owned>(
+  index: Int,
+  connection: Connection<Node>,
+  change_times: Map<Node, Int>,
+  boards: [List<Departure>],
+) -> Bool {
+  change_times.position(connection.from) is some(stop)
+    and stop < boards.size
+    and any departure in boards[stop] { departure.connection == index }
 }
