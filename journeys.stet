@@ -4,7 +4,7 @@
 
 pub module
 
-part network, search
+part network, rules, search, proofs/search
 
 // One use of a link, such as a sailing. It only goes one way, and it may take no time at all.
 pub data Connection<Node: Key + Copy + Owned> { from: Node, to: Node, departs: Int, arrives: Int }
@@ -27,7 +27,21 @@ UnknownNode<Node: Key + Copy + Owned + Shown> is Shown {
 // there's no way. Of those that arrive then, it's one that leaves last.
 pub fn Network.earliest_arrival(self, from: Node, to: Node, ready: Int) -> Journey?
     fails UnknownNode<Node> {
+  claim succeeds == (@change_times.has(from) and @change_times.has(to))
+  claim if succeeds and result is some(journey) {
+    @is_worthwhile(from, to, journey) and journey.departs >= ready
+  }
+
+  claim if succeeds {
+    every other: Journey {
+      if @is_journey(from, to, other) and other.departs >= ready {
+        result is some(journey) and journey.arrives <= other.arrives
+      }
+    }
+  }
+
   (origin, target) = (@stop_of(from), @stop_of(to))
+  proof time_runs_forward(self, from, to)
   if origin == target { return staying_put(ready) }
 
   var search = Search.new(self, origin, try @first_arrival(origin, target, ready))
@@ -38,7 +52,21 @@ pub fn Network.earliest_arrival(self, from: Node, to: Node, ready: Int) -> Journ
 // Of those that leave then, it's one that arrives first.
 pub fn Network.latest_departure(self, from: Node, to: Node, deadline: Int) -> Journey?
     fails UnknownNode<Node> {
+  claim succeeds == (@change_times.has(from) and @change_times.has(to))
+  claim if succeeds and result is some(journey) {
+    @is_worthwhile(from, to, journey) and journey.arrives <= deadline
+  }
+
+  claim if succeeds {
+    every other: Journey {
+      if @is_journey(from, to, other) and other.arrives <= deadline {
+        result is some(journey) and journey.departs >= other.departs
+      }
+    }
+  }
+
   (origin, target) = (@stop_of(from), @stop_of(to))
+  proof time_runs_forward(self, from, to)
   if origin == target { return staying_put(deadline) }
 
   var search = Search.new(self, origin, deadline)

@@ -100,6 +100,11 @@ pub fn Network.new(
 }
 
 fn Network.stop_of(self, node: Node) -> Size fails UnknownNode<Node> {
+  claim succeeds == @change_times.has(node)
+  claim if succeeds {
+    result < @change_times.size and @is_at(node, result) and @change_times.key_at(result) == node
+  }
+
   @change_times.position(node) else fail UnknownNode { node }
 }
 

@@ -31,6 +31,11 @@ data Step { connection: Size, stop: Size, arrives: Int, previous: Size? }
 data Best { arrives: Int, step: Size }
 
 fn Search.new(network: Network<Node>, origin: Size, deadline: Int) -> Search<Node> {
+  proved require origin < network.boards.size
+  claim result.is_settled() and identical(result.network, network)
+  claim result.origin == origin and result.deadline == deadline and result.ready == deadline + 1
+  claim every best in result.best { best is none }
+
   Search {
     network,
     origin,
@@ -46,19 +51,55 @@ fn Search.new(network: Network<Node>, origin: Size, deadline: Int) -> Search<Nod
 // Moves the start back through the origin's departures, as far as `limit`, until the target is
 // reached sooner than before. So successive calls give the worthwhile journeys, latest first.
 fn Search.next_journey(edit self, target: Size, limit: Int) -> Journey? {
-  before = @best[target]
+  proved require @is_settled() and target < @best.size and target != @origin
+  claim @is_settled() and @has_same_goal(old self)
+  claim if result is some(journey) {
+    @network.is_worthwhile(
+      @network.change_times.key_at(@origin),
+      @network.change_times.key_at(target),
+      journey,
+    )
+      and limit <= journey.departs < old @ready
+      and @ready == journey.departs
+      and journey.arrives < (old self).bound(target)
+      and @bound(target) == journey.arrives
+  }
+
+  claim every other: Journey {
+    if @network.links(@origin, target, other)
+        and other.departs >= limit
+        and other.arrives < (old self).bound(target) {
+      result is some(journey) and other.departs <= journey.departs
+    }
+  }
+
+  before = @best[target]?.arrives
   while @previous_departure() is some(departs) and departs >= limit {
+    invariant @is_settled() and @has_same_goal(old self) and @ready <= old @ready
+    invariant @bound(target) == (old self).bound(target)
+
+    proof nothing_is_missed(self, target)
     @leave_from(departs)
-    if @best[target] is some(best) and some(best) != before {
+    if @best[target] is some(best) and some(best.arrives) != before {
+      proof nothing_is_missed(self, target)
       return Journey { departs, arrives: best.arrives, legs: @legs_to(best.step) }
     }
   }
 
+  proof nothing_is_missed(self, target)
   none
 }
 
 // Returns the last time that something leaves the origin, before the times that have been searched.
 fn Search.previous_departure(self) -> Int? {
+  proved require @is_sound()
+  claim if result is some(departs) { departs < @ready }
+  claim every connection in @network.connections {
+    if @network.is_at(connection.from, @origin) and connection.departs < @ready {
+      result is some(departs) and connection.departs <= departs
+    }
+  }
+
   board = @network.boards[@origin][..]
   count = board.partition_point(departure => departure.departs < @ready)
   if count == 0 { none } else { board[count - 1].departs }
@@ -66,8 +107,23 @@ fn Search.previous_departure(self) -> Int? {
 
 // Returns the connections that lead from the origin to a step.
 fn Search.legs_to(self, last: Size) -> List<Size> {
+  proved require @is_sound() and last < @steps.size
+  claim result.size > 0
+    and @network.connections.get(result[0]) is some(first)
+    and first.departs >= @ready
+    and @network.links(@origin, @steps[last].stop, Journey {
+      departs: first.departs,
+      arrives: @steps[last].arrives,
+      legs: result,
+    })
+
   var legs: List<Size> = [@steps[last].connection], at = last
   while @steps[at].previous is some(previous) {
+    invariant at < @steps.size and legs.size > 0
+    invariant legs[0] == @steps[last].connection and legs[legs.size - 1] == @steps[at].connection
+    invariant every i in 1..legs.size { @network.can_change(legs[i], legs[i - 1]) }
+    decreases at
+
     legs.push(@steps[previous].connection)
     at = previous
   }
@@ -78,11 +134,17 @@ fn Search.legs_to(self, last: Size) -> List<Size> {
 
 // Extends the search to every journey that leaves the origin at `ready` or later.
 fn Search.leave_from(edit self, ready: Int) {
-  require ready < @ready
+  proved require @is_sound() and ready < @ready
+  claim @is_settled() and @has_same_goal(old self) and @ready == ready
+  claim every stop in 0..@best.size { @bound(stop) <= (old self).bound(stop) }
 
   @ready = ready
   @take_departures(@origin, ready, none)
   while @followed < @steps.size {
+    invariant @is_sound() and @has_same_goal(old self) and @ready == ready
+    invariant @taken_from[@origin] <= ready
+    invariant every stop in 0..@best.size { @bound(stop) <= (old self).bound(stop) }
+
     step = @steps[@followed]
     change_time = @network.change_times.value_at(step.stop)
     @take_departures(step.stop, i128(step.arrives) + change_time, @followed)
@@ -92,11 +154,30 @@ fn Search.leave_from(edit self, ready: Int) {
 
 // Takes each connection that leaves a stop at `ready` or later, unless it was taken before.
 fn Search.take_departures(edit self, stop: Size, ready: i128, previous: Size?) {
+  proved require @is_sound() and stop < @best.size
+  proved require if previous is some(at) {
+    at < @steps.size
+      and @steps[at].stop == stop
+      and ready == @steps[at].arrives + @network.change_times.value_at(stop)
+  } else {
+    stop == @origin and ready == @ready
+  }
+
+  claim @is_sound() and @has_same_goal(old self) and @ready == old @ready
+  claim @followed == old @followed and (old @steps).is_prefix_of(@steps)
+  claim @taken_from == (old @taken_from).with_item_at(stop, min(ready, old @taken_from[stop]))
+  claim every each in 0..@best.size { @bound(each) <= (old self).bound(each) }
+
   taken_from = @taken_from[stop]
   if ready >= taken_from { return }
 
   board = @network.boards[stop][..]
-  for at in board.partition_point(departure => departure.departs < ready)..board.size {
+  first = board.partition_point(departure => departure.departs < ready)
+  for at in first..board.size {
+    invariant @is_sound() and (old @steps).is_prefix_of(@steps)
+    invariant every each in 0..@best.size { @bound(each) <= (old self).bound(each) }
+    invariant every done in first..at { @bound(board[done].to) <= board[done].arrives }
+
     Departure { connection, to, departs, arrives } = board[at]
     if departs >= taken_from { break }
     if arrives > @deadline or (@best[to] is some(best) and best.arrives <= arrives) { continue }
@@ -116,8 +197,15 @@ fn Network.worthwhile_journeys(
   ready: Int,
   deadline: Int,
 ) -> List<Journey> {
+  proved require origin < @boards.size and target < @boards.size and origin != target
+
   var search = Search.new(self, origin, deadline), found = List<Journey>()
-  while search.next_journey(target, ready) is some(journey) { found.push(journey) }
+  while search.next_journey(target, ready) is some(journey) {
+    invariant search.is_settled() and identical(search.network, self) and search.origin == origin
+
+    found.push(journey)
+  }
+
   found.reverse()
   found
 }
@@ -125,6 +213,9 @@ fn Network.worthwhile_journeys(
 // Returns the earliest arrival at another stop. A search with no deadline would read the rest of
 // the timetable, so this one looks twice as far ahead each time, until it finds something.
 fn Network.first_arrival(self, origin: Size, target: Size, ready: Int) -> Int? {
+  proved require origin < @boards.size and target < @boards.size
+  claim @is_first_arrival(origin, target, ready, Int.max_value(), result)
+
   ahead = @departure_times[@departure_times.partition_point(time => time < ready)..]
 
   // Setting up a search visits every stop, so there's no gain in looking at fewer connections.
@@ -139,9 +230,14 @@ fn Network.first_arrival(self, origin: Size, target: Size, ready: Int) -> Int? {
 
 // Returns the earliest arrival at another stop, if that's by the deadline.
 fn Network.arrival_by(self, origin: Size, target: Size, ready: Int, deadline: Int) -> Int? {
+  proved require origin < @boards.size and target < @boards.size
+  claim @is_first_arrival(origin, target, ready, deadline, result)
+
+  proof time_runs_forward(self, @change_times.key_at(origin), @change_times.key_at(target))
   if deadline < ready { return none }
 
   var search = Search.new(self, origin, deadline)
   search.leave_from(ready)
+  proof best_is_first(search, target)
   search.best[target]?.arrives
 }

@@ -1,0 +1,37 @@
+// What the claims mean by a journey. These definitions only read what the caller listed, and none
+// of them is compiled.
+
+part of journeys
+
+// Whether one connection can follow another: it leaves from where the first arrives, and not before
+// the change time there is up.
+pub spec fn Network.can_change(self, earlier: Int, later: Int) -> Bool {
+  inbound = @connections.get(earlier) else return false
+  onward = @connections.get(later) else return false
+  change_time = @change_times.get(inbound.to) else return false
+  onward.from == inbound.to and onward.departs >= inbound.arrives + change_time
+}
+
+// Whether a journey really goes from one node to another, at the times that it says.
+pub spec fn Network.is_journey(self, from: Node, to: Node, journey: Journey) -> Bool {
+  legs = journey.legs
+  if legs.size == 0 { return from == to and journey.departs == journey.arrives }
+  first = @connections.get(legs[0]) else return false
+  last = @connections.get(legs[legs.size - 1]) else return false
+  first.from == from
+    and first.departs == journey.departs
+    and last.to == to
+    and last.arrives == journey.arrives
+    and every i in 1..legs.size { @can_change(legs[i - 1], legs[i]) }
+}
+
+// Whether a journey is real, and no other leaves as late and arrives as early, apart from ties.
+pub spec fn Network.is_worthwhile(self, from: Node, to: Node, journey: Journey) -> Bool {
+  @is_journey(from, to, journey) and every other: Journey {
+    if @is_journey(from, to, other)
+        and other.departs >= journey.departs
+        and other.arrives <= journey.arrives {
+      other.departs == journey.departs and other.arrives == journey.arrives
+    }
+  }
+}
