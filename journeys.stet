@@ -79,6 +79,24 @@ pub fn Network.latest_departure(self, from: Node, to: Node, deadline: Int) -> Jo
 // itself.
 pub fn Network.profile(self, from: Node, to: Node, first: Int, last: Int) -> List<Journey>
     fails UnknownNode<Node> {
+  claim succeeds == (@change_times.has(from) and @change_times.has(to))
+  claim if succeeds {
+    every journey in result {
+      @is_worthwhile(from, to, journey) and first <= journey.departs <= last
+    }
+  }
+
+  claim if succeeds { result.strictly_sorted((a, b) => a.departs < b.departs) }
+  claim if succeeds and from != to {
+    every other: Journey {
+      if @is_worthwhile(from, to, other) and first <= other.departs <= last {
+        any journey in result {
+          journey.departs == other.departs and journey.arrives == other.arrives
+        }
+      }
+    }
+  }
+
   (origin, target) = (@stop_of(from), @stop_of(to))
   if origin == target or last < first { return [] }
 
@@ -97,7 +115,22 @@ pub fn Network.quickest(
   ready: Int,
   deadline: Int = Int.max_value(),
 ) -> Journey? fails UnknownNode<Node> {
+  claim succeeds == (@change_times.has(from) and @change_times.has(to))
+  claim if succeeds and result is some(journey) {
+    @is_journey(from, to, journey) and journey.departs >= ready and journey.arrives <= deadline
+  }
+
+  claim if succeeds {
+    every other: Journey {
+      if @is_journey(from, to, other) and other.departs >= ready and other.arrives <= deadline {
+        result is some(journey)
+          and journey.arrives - journey.departs <= other.arrives - other.departs
+      }
+    }
+  }
+
   (origin, target) = (@stop_of(from), @stop_of(to))
+  proof time_runs_forward(self, from, to)
   if deadline < ready { return none }
   if origin == target { return staying_put(ready) }
 

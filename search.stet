@@ -198,10 +198,36 @@ fn Network.worthwhile_journeys(
   deadline: Int,
 ) -> List<Journey> {
   proved require origin < @boards.size and target < @boards.size and origin != target
+  spec from = @change_times.key_at(origin)
+  spec to = @change_times.key_at(target)
+  claim every journey in result {
+    @is_worthwhile(from, to, journey) and journey.departs >= ready and journey.arrives <= deadline
+  }
+
+  claim result.strictly_sorted((a, b) => a.departs < b.departs)
+  claim every other: Journey {
+    if @is_journey(from, to, other) and other.departs >= ready and other.arrives <= deadline {
+      has_one_as_good(result, other)
+    }
+  }
 
   var search = Search.new(self, origin, deadline), found = List<Journey>()
   while search.next_journey(target, ready) is some(journey) {
     invariant search.is_settled() and identical(search.network, self) and search.origin == origin
+    invariant search.bound(target) <= deadline + 1
+    invariant every each in found {
+      @is_worthwhile(from, to, each) and each.departs >= ready and each.arrives <= deadline
+    }
+
+    invariant every each in found { each.departs >= search.ready }
+    invariant found.strictly_sorted((a, b) => a.departs > b.departs)
+    invariant every other: Journey {
+      if @is_journey(from, to, other)
+          and other.departs >= ready
+          and search.bound(target) <= other.arrives <= deadline {
+        has_one_as_good(found, other)
+      }
+    }
 
     found.push(journey)
   }

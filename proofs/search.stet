@@ -215,3 +215,9 @@ proof fn best_is_first<Node: Key + Copy + Owned>(search: Search<Node>, target: I
     prove search.network.links(search.origin, target, search.journey_to(best.step))
   }
 }
+
+spec fn has_one_as_good(journeys: [Journey], other: Journey) -> Bool {
+  any journey in journeys {
+    journey.departs >= other.departs and journey.arrives <= other.arrives
+  }
+}
