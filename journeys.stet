@@ -146,13 +146,61 @@ pub fn Network.reachable(
   ready: Int,
   deadline: Int = Int.max_value(),
 ) -> Map<Node, Int> fails UnknownNode<Node> {
+  claim succeeds == @change_times.has(from)
+  claim if succeeds {
+    every node, arrives in result {
+      arrives <= deadline and any journey: Journey {
+        @is_journey(from, node, journey) and journey.departs >= ready and journey.arrives == arrives
+      }
+    }
+  }
+
+  claim if succeeds {
+    every node, _ in @change_times {
+      every other: Journey {
+        if @is_journey(from, node, other) and other.departs >= ready and other.arrives <= deadline {
+          result.get(node) is some(arrives) and arrives <= other.arrives
+        }
+      }
+    }
+  }
+
   origin = @stop_of(from)
+  proof {
+    prove every node, _ in @change_times {
+      every other: Journey {
+        if @is_journey(from, node, other) { other.departs <= other.arrives }
+      }
+    } by {
+      time_runs_forward(self, from, node)
+    }
+  }
+
   var arrivals = Map<Node, Int>()
   if deadline < ready { return arrivals }
 
   var search = Search.new(self, origin, deadline)
   search.leave_from(ready)
   for stop, best in search.best {
+    invariant every node, arrives in arrivals {
+      arrives <= deadline and any journey: Journey {
+        @is_journey(from, node, journey) and journey.departs >= ready and journey.arrives == arrives
+      }
+    }
+
+    invariant every node, _ in arrivals { @change_times.position(node) is some(at) and at < stop }
+    invariant every done in 0..stop {
+      every other: Journey {
+        if @is_journey(from, @change_times.key_at(done), other)
+            and other.departs >= ready
+            and other.arrives <= deadline {
+          arrivals.get(@change_times.key_at(done)) is some(arrives) and arrives <= other.arrives
+        }
+      }
+    }
+
+    proof best_is_first(search, stop)
+    prove @is_journey(from, from, staying_put(ready))
     if stop == origin {
       arrivals[from] = ready
     } else if best is some(found) {
