@@ -4,6 +4,9 @@
 
 pub module
 
+must not panic
+must terminate
+
 part network, rules, search, proofs/search
 
 // One use of a link, such as a sailing. It only goes one way, and it may take no time at all.

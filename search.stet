@@ -77,6 +77,7 @@ fn Search.next_journey(edit self, target: Size, limit: Int) -> Journey? {
   while @previous_departure() is some(departs) and departs >= limit {
     invariant @is_settled() and @has_same_goal(old self) and @ready <= old @ready
     invariant @bound(target) == (old self).bound(target)
+    decreases @ready - Int.min_value()
 
     proof nothing_is_missed(self, target)
     @leave_from(departs)
@@ -144,6 +145,7 @@ fn Search.leave_from(edit self, ready: Int) {
     invariant @is_sound() and @has_same_goal(old self) and @ready == ready
     invariant @taken_from[@origin] <= ready
     invariant every stop in 0..@best.size { @bound(stop) <= (old self).bound(stop) }
+    decreases @work_left() - @followed
 
     step = @steps[@followed]
     change_time = @network.change_times.value_at(step.stop)
@@ -167,6 +169,7 @@ fn Search.take_departures(edit self, stop: Size, ready: i128, previous: Size?) {
   claim @followed == old @followed and (old @steps).is_prefix_of(@steps)
   claim @taken_from == (old @taken_from).with_item_at(stop, min(ready, old @taken_from[stop]))
   claim every each in 0..@best.size { @bound(each) <= (old self).bound(each) }
+  claim @work_left() <= (old self).work_left()
 
   taken_from = @taken_from[stop]
   if ready >= taken_from { return }
@@ -176,6 +179,7 @@ fn Search.take_departures(edit self, stop: Size, ready: i128, previous: Size?) {
   for at in first..board.size {
     invariant @is_sound() and (old @steps).is_prefix_of(@steps)
     invariant every each in 0..@best.size { @bound(each) <= (old self).bound(each) }
+    invariant @work_left() <= (old self).work_left()
     invariant every done in first..at { @bound(board[done].to) <= board[done].arrives }
 
     Departure { connection, to, departs, arrives } = board[at]
@@ -214,6 +218,7 @@ fn Network.worthwhile_journeys(
   var search = Search.new(self, origin, deadline), found = List<Journey>()
   while search.next_journey(target, ready) is some(journey) {
     invariant search.is_settled() and identical(search.network, self) and search.origin == origin
+    decreases search.ready - Int.min_value()
     invariant search.bound(target) <= deadline + 1
     invariant every each in found {
       @is_worthwhile(from, to, each) and each.departs >= ready and each.arrives <= deadline

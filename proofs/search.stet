@@ -66,6 +66,15 @@ spec fn Search.bound(self, stop: Int) -> Int {
   if 0 <= stop < @best.size and @best[stop] is some(best) { best.arrives } else { @deadline + 1 }
 }
 
+// Each step makes some arrival earlier, so this never grows, and it limits how many there can be.
+spec fn Search.work_left(self) -> Int { @steps.size + @best.sum(best => room_to_improve(best)) }
+
+spec fn room_to_improve(best: Best?) -> Int {
+  claim result >= 0
+
+  (if best is some(found) { found.arrives } else { Int.max_value() + 1 }) - Int.min_value()
+}
+
 spec fn Search.has_same_goal(self, other: Search<Node>) -> Bool {
   identical(@network, other.network) and @origin == other.origin and @deadline == other.deadline
 }
