@@ -14,3 +14,9 @@
 5. A profile never offers me a journey when another leaves no earlier and arrives sooner, and it misses no worthwhile departure in my period.
 6. No journey that fits my window takes less time than the quickest.
 7. The reachable nodes are exactly those that some journey gets me to.
+
+## Other rules
+- A journey from a node to itself has no legs and takes no time, and a profile from a node to itself is empty.
+- A period or a window that ends before it starts isn't an error, and just has nothing in it. So `reachable` then leaves out even the origin.
+- `reachable` lists its nodes in the order of the change times that the network was built from.
+- A connection may be listed twice, or go from a node to itself.
