@@ -63,12 +63,6 @@ pub fn Network.new(
 
   var boards = List.filled(change_times.size, List<Departure>())
   for index, connection in connections {
-    invariant boards.size == change_times.size
-    invariant every done in 0..index { is_usable(connections[done], change_times) }
-    invariant every stop, board in boards {
-      every departure in board { describes(departure, stop, change_times, connections) }
-    }
-
     invariant every done in 0..index {
       is_on_a_board(done, connections[done], change_times, boards)
     }
@@ -84,10 +78,7 @@ pub fn Network.new(
     })
   }
 
-  spec unsorted = boards
   for stop in 0..boards.size {
-    invariant boards.size == unsorted.size
-    invariant every each, board in boards { is_permutation(board, unsorted[each]) }
     invariant every done in 0..stop { boards[done].sorted((a, b) => a.departs < b.departs) }
 
     boards[stop].sort_by_int(departure => departure.departs)

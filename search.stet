@@ -120,7 +120,6 @@ fn Search.legs_to(self, last: Size) -> List<Size> {
 
   var legs: List<Size> = [@steps[last].connection], at = last
   while @steps[at].previous is some(previous) {
-    invariant at < @steps.size and legs.size > 0
     invariant legs[0] == @steps[last].connection and legs[legs.size - 1] == @steps[at].connection
     invariant every i in 1..legs.size { @network.can_change(legs[i], legs[i - 1]) }
     decreases at
@@ -142,9 +141,8 @@ fn Search.leave_from(edit self, ready: Int) {
   @ready = ready
   @take_departures(@origin, ready, none)
   while @followed < @steps.size {
-    invariant @is_sound() and @has_same_goal(old self) and @ready == ready
-    invariant @taken_from[@origin] <= ready
-    invariant every stop in 0..@best.size { @bound(stop) <= (old self).bound(stop) }
+    // Once the queue is empty, these make the search settled.
+    invariant @is_sound() and @taken_from[@origin] <= ready
     decreases @work_left() - @followed
 
     step = @steps[@followed]
@@ -217,9 +215,7 @@ fn Network.worthwhile_journeys(
 
   var search = Search.new(self, origin, deadline), found = List<Journey>()
   while search.next_journey(target, ready) is some(journey) {
-    invariant search.is_settled() and identical(search.network, self) and search.origin == origin
     decreases search.ready - Int.min_value()
-    invariant search.bound(target) <= deadline + 1
     invariant every each in found {
       @is_worthwhile(from, to, each) and each.departs >= ready and each.arrives <= deadline
     }

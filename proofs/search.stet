@@ -113,10 +113,6 @@ proof fn leg_is_covered<Node: Key + Copy + Owned>(
 
   connection = network.connections[journey.legs[leg]]
   prove is_on_a_board(journey.legs[leg], connection, network.change_times, network.boards)
-  if network.change_times.position(connection.from) is some(from)
-      and connection.arrives <= search.deadline {
-    prove search.taken_from[from] <= connection.departs
-  }
 }
 
 // A settled search has done at least as well as any journey that it could have taken.
@@ -143,10 +139,7 @@ proof fn leg_is_after_departure<Node: Key + Copy + Owned>(
   claim network.connections.get(journey.legs[leg]) is some(connection)
     and journey.departs <= connection.arrives
 
-  if leg > 0 {
-    leg_is_after_departure(network, from, to, journey, leg - 1)
-    prove network.can_change(journey.legs[leg - 1], journey.legs[leg])
-  }
+  if leg > 0 { leg_is_after_departure(network, from, to, journey, leg - 1) }
 }
 
 // No journey arrives before it leaves.
