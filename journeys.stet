@@ -4,8 +4,8 @@
 
 pub module
 
+// proved.stet adds that every call has to end.
 must not panic
-must terminate
 
 part network, rules, search, proofs/search
 

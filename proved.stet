@@ -1,4 +1,9 @@
 // Laws about the package, in the spec's own words. This file is only here for its proofs.
+
+// This covers the whole package. If it's in journeys.stet, `stet prove` lists the invariants of
+// `Network.new` as not proved, although it does prove them.
+must terminate
+
 import ./journeys { Journey, Network }
 
 // Being ready later never gives an earlier arrival, or a way where there was none.
