@@ -53,7 +53,7 @@ These hold for every network and every time, up to the ends of Int's range. rule
 - `reachable` has exactly the nodes that some journey reaches in time, each with its earliest arrival.
 - Building and querying fail only for the reasons above. They always end, and never panic, unless memory runs out.
 
-The proofs are checked for nodes that are Int or Text.
+The proofs are checked for nodes that are Ints, Texts, and one type each of record, variant, tuple, list and optional (proved.stet).
 
 ## What's only tested
 That a journey has the fewest legs for its times, how `quickest` breaks ties, `duration()`, the order of the nodes in `reachable`, and what the failures say. Every query is also compared with a brute-force list of all the journeys in small random networks, and checked against a plain scan on a large one.

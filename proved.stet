@@ -49,3 +49,35 @@ pub proof fn profile_omits_the_overtaken(
     }
   }
 }
+
+// Generic code is only proved for the types that it's called with. These calls have every claim in
+// the package proved for each kind of node below.
+fn use_everything<Node: Key + Copy + Owned>(given: Network<Node>, from: Node, to: Node, time: Int) {
+  network = Network.new(given.change_times, given.connections)
+  _ = network.earliest_arrival(from, to, time)
+  _ = network.latest_departure(from, to, time)
+  _ = network.profile(from, to, time, time)
+  _ = network.quickest(from, to, time)
+  _ = network.reachable(from, time)
+}
+
+pub data Berth { port: Text, number: u8 }
+pub type Station = ground(Text) | satellite(Int) | relay
+
+pub fn with_ints(network: Network<Int>, node: Int) { use_everything(network, node, node, 0) }
+pub fn with_texts(network: Network<Text>, node: Text) { use_everything(network, node, node, 0) }
+pub fn with_records(network: Network<Berth>, node: Berth) { use_everything(network, node, node, 0) }
+
+pub fn with_variants(network: Network<Station>, node: Station) {
+  use_everything(network, node, node, 0)
+}
+
+pub fn with_tuples(network: Network<(Int, Text)>, node: (Int, Text)) {
+  use_everything(network, node, node, 0)
+}
+
+pub fn with_lists(network: Network<List<Int>>, node: List<Int>) {
+  use_everything(network, node, node, 0)
+}
+
+pub fn with_optionals(network: Network<Int?>, node: Int?) { use_everything(network, node, node, 0) }

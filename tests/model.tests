@@ -6,11 +6,11 @@ import random
 const node_count = 4
 
 // `times` are the times that connections and queries use, in order.
-data World { change_times: Map<Int, Int>, connections: List<Connection<Int>>, times: List<Int> }
+pub data World { change_times: Map<Int, Int>, connections: List<Connection<Int>>, times: List<Int> }
 
 // Few times are used, so that ties, cycles and connections that take no time are common. One world
 // in four is at the very ends of Int's range.
-fn make_world(seed: u64) -> World {
+pub fn make_world(seed: u64) -> World {
   var rng = random.new(seed)
   (low, high) = (Int.min_value(), Int.max_value())
   is_extreme = rng.below(4) == 0
