@@ -168,6 +168,10 @@ pub fn Network.reachable(
     }
   }
 
+  claim if succeeds {
+    every at in 1..result.size { @lists_before(result.key_at(at - 1), result.key_at(at)) }
+  }
+
   origin = @stop_of(from)
   proof {
     prove every node, _ in @change_times {
@@ -192,6 +196,10 @@ pub fn Network.reachable(
     }
 
     invariant every node, _ in arrivals { @change_times.position(node) is some(at) and at < stop }
+    invariant every at in 1..arrivals.size {
+      @lists_before(arrivals.key_at(at - 1), arrivals.key_at(at))
+    }
+
     invariant every done in 0..stop {
       every other: Journey {
         if @is_journey(from, @change_times.key_at(done), other)

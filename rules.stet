@@ -35,3 +35,8 @@ pub spec fn Network.is_worthwhile(self, from: Node, to: Node, journey: Journey) 
     }
   }
 }
+
+// Whether one node comes before another in the change times.
+pub spec fn Network.lists_before(self, first: Node, second: Node) -> Bool {
+  @change_times.position(first) is some(a) and @change_times.position(second) is some(b) and a < b
+}

@@ -16,6 +16,11 @@ test "reachable leaves out what's beyond the deadline" {
   expect ferries().reachable("port", 100, 99).is_empty()
 }
 
+test "reachable lists nodes in the order of the change times, and not by arrival or by name" {
+  expect ferries().reachable("rock", 0).map((node, arrives) => "{node} {arrives}")
+    == ["port 50", "hub 130", "isle 170", "rock 0"]
+}
+
 test "the earliest arrival may need a change, or a wait for a faster connection" {
   expect ferries().earliest_arrival("port", "isle", 0)
     == Journey { departs: 100, arrives: 170, legs: [0, 2] }

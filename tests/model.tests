@@ -101,7 +101,11 @@ test "reachable agrees with the model" (seed: u64) {
           }
         }
 
-        expect network.reachable(from, ready, deadline) == expected
+        reached = network.reachable(from, ready, deadline)
+        expect reached == expected
+
+        // `==` ignores a Map's order.
+        expect reached.keys() == world.change_times.keys().filter(node => expected.has(node))
       }
     }
   })
