@@ -17,7 +17,11 @@ pub data Connection<Node: Key + Copy + Owned> { from: Node, to: Node, departs: I
 pub data Journey { departs: Int, arrives: Int, legs: List<Size> }
 
 // It's an i128 because the difference of two Ints may not fit in one.
-pub fn Journey.duration(self) -> i128 { i128(@arrives) - @departs }
+pub fn Journey.duration(self) -> i128 {
+  claim result == @arrives - @departs
+
+  i128(@arrives) - @departs
+}
 
 // A query named a node that isn't in the network.
 pub data UnknownNode<Node: Key + Copy + Owned> { node: Node }
@@ -31,6 +35,10 @@ UnknownNode<Node: Key + Copy + Owned + Shown> is Shown {
 pub fn Network.earliest_arrival(self, from: Node, to: Node, ready: Int) -> Journey?
     fails UnknownNode<Node> {
   claim succeeds == (@change_times.has(from) and @change_times.has(to))
+  claim if fails UnknownNode { node } {
+    node == if @change_times.has(from) { to } else { from }
+  }
+
   claim if succeeds and result is some(journey) {
     @is_worthwhile(from, to, journey) and journey.departs >= ready
   }
@@ -56,6 +64,10 @@ pub fn Network.earliest_arrival(self, from: Node, to: Node, ready: Int) -> Journ
 pub fn Network.latest_departure(self, from: Node, to: Node, deadline: Int) -> Journey?
     fails UnknownNode<Node> {
   claim succeeds == (@change_times.has(from) and @change_times.has(to))
+  claim if fails UnknownNode { node } {
+    node == if @change_times.has(from) { to } else { from }
+  }
+
   claim if succeeds and result is some(journey) {
     @is_worthwhile(from, to, journey) and journey.arrives <= deadline
   }
@@ -83,6 +95,10 @@ pub fn Network.latest_departure(self, from: Node, to: Node, deadline: Int) -> Jo
 pub fn Network.profile(self, from: Node, to: Node, first: Int, last: Int) -> List<Journey>
     fails UnknownNode<Node> {
   claim succeeds == (@change_times.has(from) and @change_times.has(to))
+  claim if fails UnknownNode { node } {
+    node == if @change_times.has(from) { to } else { from }
+  }
+
   claim if succeeds {
     every journey in result {
       @is_worthwhile(from, to, journey) and first <= journey.departs <= last
@@ -119,6 +135,10 @@ pub fn Network.quickest(
   deadline: Int = Int.max_value(),
 ) -> Journey? fails UnknownNode<Node> {
   claim succeeds == (@change_times.has(from) and @change_times.has(to))
+  claim if fails UnknownNode { node } {
+    node == if @change_times.has(from) { to } else { from }
+  }
+
   claim if succeeds and result is some(journey) {
     @is_journey(from, to, journey) and journey.departs >= ready and journey.arrives <= deadline
   }
@@ -150,6 +170,7 @@ pub fn Network.reachable(
   deadline: Int = Int.max_value(),
 ) -> Map<Node, Int> fails UnknownNode<Node> {
   claim succeeds == @change_times.has(from)
+  claim if fails UnknownNode { node } { node == from }
   claim if succeeds {
     every node, arrives in result {
       arrives <= deadline and any journey: Journey {

@@ -57,6 +57,21 @@ pub fn Network.new(
     identical(result.change_times, old change_times) and result.connections == old connections
   }
 
+  // A refusal names something that really is wrong.
+  claim if fails :negative_change_time(node) {
+    (old change_times).get(node) is some(time) and time < 0
+  }
+
+  claim if fails :unlisted_node(index, node) {
+    (old connections).get(index) is some(bad)
+      and (bad.from == node or bad.to == node)
+      and not (old change_times).has(node)
+  }
+
+  claim if fails :arrives_before_departure(index) {
+    (old connections).get(index) is some(bad) and bad.arrives < bad.departs
+  }
+
   for node, change_time in change_times {
     if change_time < 0 { fail :negative_change_time(node) }
   }
@@ -92,6 +107,7 @@ pub fn Network.new(
 
 fn Network.stop_of(self, node: Node) -> Size fails UnknownNode<Node> {
   claim succeeds == @change_times.has(node)
+  claim if fails UnknownNode { node: named } { named == node }
   claim if succeeds {
     result < @change_times.size and @is_at(node, result) and @change_times.key_at(result) == node
   }
