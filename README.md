@@ -47,13 +47,13 @@ A query takes each connection at most once in each search, and a whole profile n
 ## What's proved
 These hold for every network and every time, up to the ends of Int's range. rules.stet defines a journey, the claims are on the queries in journeys.stet, and proved.stet has the laws that compare two queries.
 - Every journey that's returned is made of your connections, joins the nodes that you asked for, and has the times and the duration that it says. None takes a connection that leaves before the previous arrival plus the change time.
-- The earliest arrival, the latest departure and the quickest journey keep within the times that you gave, and no journey that does so is better. They're none only if there's no such journey.
+- The earliest arrival, the latest departure and the quickest journey keep within the times that you gave, and no journey that does so is better. They're none only if there's no such journey. Ties are broken as the table says.
 - Being ready later never gives an earlier arrival. You make a deadline exactly when you're ready by the latest departure.
-- A profile has only worthwhile journeys that leave in the period, in order. Between two different nodes, it has one for every worthwhile departure in the period.
+- A profile has only worthwhile journeys that leave in the period, in order. Between two different nodes, it has one for every worthwhile departure in the period. From a node to itself, it's empty.
 - `reachable` has exactly the nodes that some journey reaches in time, each with its earliest arrival, in the order of the change times.
 - Building and querying fail exactly for the reasons above, and a failure names a node or a connection that's at fault. They always end, and never panic, unless memory runs out.
 
 The proofs are checked for nodes that are Ints, Texts, and one type each of record, variant, tuple, list and optional (proved.stet).
 
 ## What's only tested
-That a journey has the fewest legs for its times, how `quickest` breaks ties, and the wording of the failures. Every query is also compared with a brute-force list of all the journeys in small random networks, and checked against a plain scan on a large one.
+That a journey has the fewest legs for its times, and the wording of the failures. Every query is also compared with a brute-force list of all the journeys in small random networks, and checked against a plain scan on a large one.

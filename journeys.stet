@@ -105,6 +105,7 @@ pub fn Network.profile(self, from: Node, to: Node, first: Int, last: Int) -> Lis
     }
   }
 
+  claim if succeeds and from == to { result.is_empty() }
   claim if succeeds { result.strictly_sorted((a, b) => a.departs < b.departs) }
   claim if succeeds and from != to {
     every other: Journey {
@@ -148,6 +149,8 @@ pub fn Network.quickest(
       if @is_journey(from, to, other) and other.departs >= ready and other.arrives <= deadline {
         result is some(journey)
           and journey.arrives - journey.departs <= other.arrives - other.departs
+          and (journey.arrives - journey.departs < other.arrives - other.departs
+            or journey.departs <= other.departs)
       }
     }
   }

@@ -76,6 +76,23 @@ test "the quickest journey needn't be the first to arrive" {
   expect ferries().quickest("port", "isle", 101, 199) is none
 }
 
+test "of journeys that take as long, the quickest is the one that leaves first" {
+  network = Network<Text>.new(Map.of_pairs([("a", 0), ("b", 0)]), [
+    sailing("a", "b", 7, 9),
+    sailing("a", "b", 1, 3),
+    sailing("a", "b", 4, 6),
+  ])
+
+  expect network.quickest("a", "b", 0) == Journey { departs: 1, arrives: 3, legs: [1] }
+}
+
+test "with no deadline, an arrival may be as late as there is" {
+  (start, end) = (Int.min_value(), Int.max_value())
+  network = Network<Text>.new(Map.of_pairs([("a", 0), ("b", 0)]), [sailing("a", "b", start, end)])
+  expect network.reachable("a", start).get("b") == end
+  expect network.quickest("a", "b", start)?.duration() == i128(u64.max_value())
+}
+
 test "a query about an unknown node fails" {
   expect ferries().reachable("moon", 0) fails UnknownNode { node: "moon" }
   (from, to) = each(("moon", "port"), ("port", "moon"), ("moon", "moon"))
