@@ -7,7 +7,9 @@ pub module
 // proved.stet adds that every call has to end.
 must not panic
 
-part network, rules, search, proofs/search
+part network, rules, search, proofs/search, proofs/work
+
+import cost
 
 // One use of a link, such as a sailing. It only goes one way, and it may take no time at all.
 pub data Connection<Node: Key + Copy + Owned> { from: Node, to: Node, departs: Int, arrives: Int }

@@ -134,15 +134,20 @@ fn Search.legs_to(self, last: Size) -> List<Size> {
 
 // Extends the search to every journey that leaves the origin at `ready` or later.
 fn Search.leave_from(edit self, ready: Int) {
-  proved require @is_sound() and ready < @ready
+  proved require @is_settled() and ready < @ready
   claim @is_settled() and @has_same_goal(old self) and @ready == ready
   claim every stop in 0..@best.size { @bound(stop) <= (old self).bound(stop) }
+  claim cost.steps() <= 65 + 67 * ((old self).untaken() - @untaken())
+  claim @steps.size + @untaken() <= old @steps.size + (old self).untaken()
 
   @ready = ready
   @take_departures(@origin, ready, none)
   while @followed < @steps.size {
     // Once the queue is empty, these make the search settled.
     invariant @is_sound() and @taken_from[@origin] <= ready
+    invariant @steps.size + @untaken() <= old @steps.size + (old self).untaken()
+    invariant cost.steps()
+      <= 65 + 66 * (@followed - old @followed) + (old self).untaken() - @untaken()
     decreases @work_left() - @followed
 
     step = @steps[@followed]
@@ -169,12 +174,21 @@ fn Search.take_departures(edit self, stop: Size, ready: i128, previous: Size?) {
   claim every each in 0..@best.size { @bound(each) <= (old self).bound(each) }
   claim @work_left() <= (old self).work_left()
 
+  // Apart from finding where to start and stop, each pass of the loop uses up a connection.
+  claim cost.steps() <= 65 + (old self).untaken() - @untaken()
+  claim @steps.size + @untaken() <= old @steps.size + (old self).untaken()
+
   taken_from = @taken_from[stop]
   if ready >= taken_from { return }
 
   board = @network.boards[stop][..]
   first = board.partition_point(departure => departure.departs < ready)
+  proof earlier_ones_come_first(board, ready)
+  proof earlier_ones_come_first(board, taken_from)
+  prove first == leaving_before(board, ready)
   for at in first..board.size {
+    invariant at <= leaving_before(board, taken_from)
+    invariant cost.steps() <= 64 + at - first and @steps.size <= old @steps.size + at - first
     invariant @is_sound() and (old @steps).is_prefix_of(@steps)
     invariant every each in 0..@best.size { @bound(each) <= (old self).bound(each) }
     invariant @work_left() <= (old self).work_left()
@@ -188,6 +202,7 @@ fn Search.take_departures(edit self, stop: Size, ready: i128, previous: Size?) {
   }
 
   @taken_from[stop] = ready
+  proof only_one_stop_changes(@network.boards, old @taken_from, @taken_from, stop, @best.size)
 }
 
 // Returns the worthwhile journeys to another stop that fit between two times, in order. No two of
