@@ -42,7 +42,7 @@ demo/main.stet is a longer program that uses every query.
 - **A journey is worthwhile** unless another leaves no earlier and arrives sooner, or leaves later and arrives no later. That one may leave after the period.
 - **Failures.** `Network.new` fails with `InvalidNetwork` if a change time is negative, or a connection arrives before it departs or names a node with no change time. A query fails with `UnknownNode` if it names a node that isn't in the network.
 
-A query takes each connection at most once in each search, and a whole profile needs just one sweep. With 10,000 stops and 2.9 million connections in a day, building took about 0.5 s, an earliest arrival 30 ms, and a whole day's profile 0.4 s (test/large.stet).
+A search takes each connection at most once, and one search lists a whole profile. `earliest_arrival` and `profile` first make a few more to find out how far ahead to look, doubling that each time. With 10,000 stops and 2.9 million connections in a day, building took about 0.5 s, an earliest arrival 30 ms, and a whole day's profile 0.4 s (test/large.stet).
 
 ## What's proved
 These hold for every network and every time, up to the ends of Int's range. rules.stet defines a journey, the claims are on the queries in journeys.stet, and proved.stet has the laws that compare two queries.
@@ -52,6 +52,7 @@ These hold for every network and every time, up to the ends of Int's range. rule
 - A profile has only worthwhile journeys that leave in the period, in order. Between two different nodes, it has one for every worthwhile departure in the period. From a node to itself, it's empty.
 - `reachable` has exactly the nodes that some journey reaches in time, each with its earliest arrival, in the order of the change times.
 - Building and querying fail exactly for the reasons above, and a failure names a node or a connection that's at fault. They always end, and never panic, unless memory runs out.
+- A search takes each connection at most once, however often it's resumed, so a query's work is at most in proportion to the number of connections and nodes. proved.stet has the limits, for nodes that are Ints. They count Stet's steps, which are roughly passes of a loop, and assume that looking up a node takes constant time. They're loose, so they rule out a slower kind of search but not a slowdown by a constant factor.
 
 The proofs are checked for nodes that are Ints, Texts, and one type each of record, variant, tuple, list and optional (proved.stet).
 

@@ -125,7 +125,7 @@ pub fn Network.profile(self, from: Node, to: Node, first: Int, last: Int) -> Lis
   // The first arrival of what leaves after the period beats everything that arrives later.
   after = if last < Int.max_value() { @first_arrival(origin, target, last + 1) } else { none }
   found = @worthwhile_journeys(origin, target, first, after else Int.max_value())
-  found.filter(journey => journey.departs <= last)
+  found.into_filtered(journey => journey.departs <= last)
 }
 
 // Returns the journey that takes the least time, of those that leave at `ready` or later and arrive

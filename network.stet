@@ -16,6 +16,7 @@ pub type Network<Node: Key + Copy + Owned> {
   claim every connection in @connections { is_usable(connection, @change_times) }
   // The boards have every connection, each at its own stop, and nothing else.
   claim @boards.size == @change_times.size
+  claim @boards.sum(board => board.size) == @connections.size
   claim every stop, board in @boards {
     every departure in board { describes(departure, stop, @change_times, @connections) }
   }
@@ -78,6 +79,7 @@ pub fn Network.new(
 
   var boards = List.filled(change_times.size, List<Departure>())
   for index, connection in connections {
+    invariant boards.sum(board => board.size) == index
     invariant every done in 0..index {
       is_on_a_board(done, connections[done], change_times, boards)
     }
@@ -94,6 +96,7 @@ pub fn Network.new(
   }
 
   for stop in 0..boards.size {
+    invariant boards.sum(board => board.size) == connections.size
     invariant every done in 0..stop { boards[done].sorted((a, b) => a.departs < b.departs) }
 
     boards[stop].sort_by_int(departure => departure.departs)

@@ -35,7 +35,15 @@ fn Search.new(network: Network<Node>, origin: Size, deadline: Int) -> Search<Nod
   claim result.is_settled() and identical(result.network, network)
   claim result.origin == origin and result.deadline == deadline and result.ready == deadline + 1
   claim every best in result.best { best is none }
+  claim result.untaken() <= network.connections.size
+    and result.starts_left() <= network.connections.size
+  claim cost.steps() <= 3 * network.change_times.size
 
+  proof untaken_is_limited(
+    network.boards,
+    List.filled(network.boards.size, i128(deadline) + 1),
+    network.boards.size,
+  )
   Search {
     network,
     origin,
@@ -73,17 +81,35 @@ fn Search.next_journey(edit self, target: Size, limit: Int) -> Journey? {
     }
   }
 
+  claim if result is some(journey) {
+    @starts_left() < (old self).starts_left()
+      and journey.legs.size <= (old self).untaken() - @untaken()
+  }
+
+  claim cost.steps() <= (old self).budget() - @budget() + if result is none { 65 } else { -1 }
+
   before = @best[target]?.arrives
   while @previous_departure() is some(departs) and departs >= limit {
     invariant @is_settled() and @has_same_goal(old self) and @ready <= old @ready
     invariant @bound(target) == (old self).bound(target)
+    invariant @starts_left() <= (old self).starts_left() and @untaken() <= (old self).untaken()
+    invariant cost.steps() <= (old self).budget() - @budget()
     decreases @ready - Int.min_value()
 
     proof nothing_is_missed(self, target)
+    spec earlier = self
+    proof earlier_ones_come_first(@network.boards[@origin], @ready)
+    proof earlier_ones_come_first(@network.boards[@origin], departs)
     @leave_from(departs)
+    prove @starts_left() < earlier.starts_left()
     if @best[target] is some(best) and some(best.arrives) != before {
       proof nothing_is_missed(self, target)
-      return Journey { departs, arrives: best.arrives, legs: @legs_to(best.step) }
+      prove best.step >= earlier.steps.size
+      return Journey {
+        departs,
+        arrives: best.arrives,
+        legs: @legs_to(best.step, proof_only(earlier.steps.size)),
+      }
     }
   }
 
@@ -94,7 +120,11 @@ fn Search.next_journey(edit self, target: Size, limit: Int) -> Journey? {
 // Returns the last time that something leaves the origin, before the times that have been searched.
 fn Search.previous_departure(self) -> Int? {
   proved require @is_sound()
-  claim if result is some(departs) { departs < @ready }
+  claim if result is some(departs) {
+    departs < @ready and any departure in @network.boards[@origin] { departure.departs == departs }
+  }
+
+  claim cost.steps() <= 64
   claim every connection in @network.connections {
     if @network.is_at(connection.from, @origin) and connection.departs < @ready {
       result is some(departs) and connection.departs <= departs
@@ -106,9 +136,12 @@ fn Search.previous_departure(self) -> Int? {
   if count == 0 { none } else { board[count - 1].departs }
 }
 
-// Returns the connections that lead from the origin to a step.
-fn Search.legs_to(self, last: Size) -> List<Size> {
-  proved require @is_sound() and last < @steps.size
+// Returns the connections that lead from the origin to a step. None of the steps on the way is
+// before `start`.
+fn Search.legs_to(self, last: Size, start: ProofOnly<Size>) -> List<Size> {
+  proved require @is_sound() and start <= last < @steps.size and stand_alone(@steps, start)
+  claim result.size <= @steps.size - start
+  claim cost.steps() <= 2 * (@steps.size - start)
   claim result.size > 0
     and @network.connections.get(result[0]) is some(first)
     and first.departs >= @ready
@@ -122,6 +155,7 @@ fn Search.legs_to(self, last: Size) -> List<Size> {
   while @steps[at].previous is some(previous) {
     invariant legs[0] == @steps[last].connection and legs[legs.size - 1] == @steps[at].connection
     invariant every i in 1..legs.size { @network.can_change(legs[i], legs[i - 1]) }
+    invariant at >= start and legs.size <= last - at + 1 and cost.steps() <= legs.size
     decreases at
 
     legs.push(@steps[previous].connection)
@@ -137,6 +171,7 @@ fn Search.leave_from(edit self, ready: Int) {
   proved require @is_settled() and ready < @ready
   claim @is_settled() and @has_same_goal(old self) and @ready == ready
   claim every stop in 0..@best.size { @bound(stop) <= (old self).bound(stop) }
+  claim @only_adds_to(old self) and stand_alone(@steps, old @steps.size)
   claim cost.steps() <= 65 + 67 * ((old self).untaken() - @untaken())
   claim @steps.size + @untaken() <= old @steps.size + (old self).untaken()
 
@@ -145,6 +180,9 @@ fn Search.leave_from(edit self, ready: Int) {
   while @followed < @steps.size {
     // Once the queue is empty, these make the search settled.
     invariant @is_sound() and @taken_from[@origin] <= ready
+    invariant @only_adds_to(old self)
+      and stand_alone(@steps, old @steps.size)
+      and @followed >= old @followed
     invariant @steps.size + @untaken() <= old @steps.size + (old self).untaken()
     invariant cost.steps()
       <= 65 + 66 * (@followed - old @followed) + (old self).untaken() - @untaken()
@@ -169,7 +207,8 @@ fn Search.take_departures(edit self, stop: Size, ready: i128, previous: Size?) {
   }
 
   claim @is_sound() and @has_same_goal(old self) and @ready == old @ready
-  claim @followed == old @followed and (old @steps).is_prefix_of(@steps)
+  claim @followed == old @followed and @only_adds_to(old self)
+  claim every at in old @steps.size..@steps.size { @steps[at].previous == previous }
   claim @taken_from == (old @taken_from).with_item_at(stop, min(ready, old @taken_from[stop]))
   claim every each in 0..@best.size { @bound(each) <= (old self).bound(each) }
   claim @work_left() <= (old self).work_left()
@@ -189,7 +228,8 @@ fn Search.take_departures(edit self, stop: Size, ready: i128, previous: Size?) {
   for at in first..board.size {
     invariant at <= leaving_before(board, taken_from)
     invariant cost.steps() <= 64 + at - first and @steps.size <= old @steps.size + at - first
-    invariant @is_sound() and (old @steps).is_prefix_of(@steps)
+    invariant @is_sound() and @only_adds_to(old self)
+    invariant every added in old @steps.size..@steps.size { @steps[added].previous == previous }
     invariant every each in 0..@best.size { @bound(each) <= (old self).bound(each) }
     invariant @work_left() <= (old self).work_left()
     invariant every done in first..at { @bound(board[done].to) <= board[done].arrives }
@@ -228,9 +268,16 @@ fn Network.worthwhile_journeys(
     }
   }
 
+  claim result.size <= @connections.size
+  claim result.sum(journey => journey.legs.size) <= @connections.size
+  claim cost.steps() <= @search_limit() + result.size
+
   var search = Search.new(self, origin, deadline), found = List<Journey>()
   while search.next_journey(target, ready) is some(journey) {
     decreases search.ready - Int.min_value()
+    invariant found.size + search.starts_left() <= @connections.size
+    invariant found.sum(each => each.legs.size) + search.untaken() <= @connections.size
+    invariant cost.steps() + search.budget() <= @search_limit() - 70
     invariant every each in found {
       @is_worthwhile(from, to, each) and each.departs >= ready and each.arrives <= deadline
     }
@@ -257,12 +304,18 @@ fn Network.worthwhile_journeys(
 fn Network.first_arrival(self, origin: Size, target: Size, ready: Int) -> Int? {
   proved require origin < @boards.size and target < @boards.size
   claim @is_first_arrival(origin, target, ready, Int.max_value(), result)
+  claim cost.steps() <= 60 * @search_limit()
 
   ahead = @departure_times[@departure_times.partition_point(time => time < ready)..]
 
   // Setting up a search visits every stop, so there's no gain in looking at fewer connections.
   var count = @boards.size + 1
+  spec var searches = 0
   while count < ahead.size {
+    invariant 0 <= searches <= 56 and count >= 1 << searches
+    invariant cost.steps() <= 64 + searches * (@search_limit() + 1)
+
+    spec searches += 1
     if @arrival_by(origin, target, ready, ahead[count]) is some(arrives) { return arrives }
     count *= 2
   }
@@ -274,6 +327,7 @@ fn Network.first_arrival(self, origin: Size, target: Size, ready: Int) -> Int? {
 fn Network.arrival_by(self, origin: Size, target: Size, ready: Int, deadline: Int) -> Int? {
   proved require origin < @boards.size and target < @boards.size
   claim @is_first_arrival(origin, target, ready, deadline, result)
+  claim cost.steps() <= @search_limit()
 
   proof time_runs_forward(self, @change_times.key_at(origin), @change_times.key_at(target))
   if deadline < ready { return none }

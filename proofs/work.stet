@@ -51,3 +51,38 @@ proof fn earlier_ones_come_first(board: [Departure], time: Int) {
 
   if board.size > 0 { earlier_ones_come_first(board[..board.size - 1], time) }
 }
+
+// How many of the origin's departures the search could still move its start back to.
+spec fn Search.starts_left(self) -> Int {
+  if @origin < @network.boards.size { leaving_before(@network.boards[@origin], @ready) } else { 0 }
+}
+
+// An upper limit on the steps that the rest of a search can take.
+spec fn Search.budget(self) -> Int { 70 * @untaken() + 135 * @starts_left() }
+
+// An upper limit on the steps that a whole search can take, however often it's resumed.
+spec fn Network.search_limit(self) -> Int { 205 * @connections.size + 3 * @change_times.size + 140 }
+
+proof fn untaken_is_limited(boards: [List<Departure>], taken_from: [i128], end: Int) {
+  require 0 <= end <= boards.size
+  decreases end
+  claim untaken_at(boards, taken_from, end) <= boards[..end].sum(board => board.size)
+
+  if end > 0 { untaken_is_limited(boards, taken_from, end - 1) }
+}
+
+// Whether the steps from `start` on only lead back to each other.
+spec fn stand_alone(steps: [Step], start: Int) -> Bool {
+  every at, step in steps {
+    if at >= start and step.previous is some(previous) { previous >= start }
+  }
+}
+
+// Whether every best arrival that has changed since `earlier` is by a step that's been added since.
+spec fn Search.only_adds_to(self, earlier: Search<Node>) -> Bool {
+  earlier.steps.is_prefix_of(@steps)
+    and @best.size == earlier.best.size
+    and every stop, best in @best {
+      best == earlier.best[stop] or (best is some(found) and found.step >= earlier.steps.size)
+    }
+}
