@@ -46,7 +46,7 @@ A search takes each connection at most once, and one search lists a whole profil
 
 ## What's proved
 These hold for every network and every time, up to the ends of Int's range. rules.stet defines a journey, the claims are on the queries in journeys.stet, and proved.stet has the laws that compare two queries.
-- Every journey that's returned is made of your connections, joins the nodes that you asked for, and has the times and the duration that it says. None takes a connection that leaves before the previous arrival plus the change time.
+- Every journey that's returned is made of your connections, joins the nodes that you asked for, and has the times and the duration that it says. None takes a connection that leaves before the previous arrival plus the change time, and no journey with the same times has fewer legs.
 - The earliest arrival, the latest departure and the quickest journey keep within the times that you gave, and no journey that does so is better. They're none only if there's no such journey. Ties are broken as the table says.
 - Being ready later never gives an earlier arrival. You make a deadline exactly when you're ready by the latest departure.
 - A profile has only worthwhile journeys that leave in the period, in order. Between two different nodes, it has one for every worthwhile departure in the period. From a node to itself, it's empty.
@@ -57,4 +57,4 @@ These hold for every network and every time, up to the ends of Int's range. rule
 The proofs are checked for nodes that are Ints, Texts, and one type each of record, variant, tuple, list and optional (proved.stet).
 
 ## What's only tested
-That a journey has the fewest legs for its times, and the wording of the failures. Every query is also compared with a brute-force list of all the journeys in small random networks, and checked against a plain scan on a large one.
+The wording of the failures, and that a deadline which is left out is no limit. Every query is also compared with a brute-force list of all the journeys in small random networks, and checked against a plain scan on a large one.

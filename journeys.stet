@@ -7,7 +7,7 @@ pub module
 // proved.stet adds that every call has to end.
 must not panic
 
-part network, rules, search, proofs/search, proofs/work
+part network, rules, search, proofs/search, proofs/legs, proofs/work
 
 import cost
 
@@ -45,6 +45,7 @@ pub fn Network.earliest_arrival(self, from: Node, to: Node, ready: Int) -> Journ
     @is_worthwhile(from, to, journey) and journey.departs >= ready
   }
 
+  claim if succeeds and result is some(journey) { @has_fewest_legs(from, to, journey) }
   claim if succeeds {
     every other: Journey {
       if @is_journey(from, to, other) and other.departs >= ready {
@@ -74,6 +75,7 @@ pub fn Network.latest_departure(self, from: Node, to: Node, deadline: Int) -> Jo
     @is_worthwhile(from, to, journey) and journey.arrives <= deadline
   }
 
+  claim if succeeds and result is some(journey) { @has_fewest_legs(from, to, journey) }
   claim if succeeds {
     every other: Journey {
       if @is_journey(from, to, other) and other.arrives <= deadline {
@@ -105,6 +107,10 @@ pub fn Network.profile(self, from: Node, to: Node, first: Int, last: Int) -> Lis
     every journey in result {
       @is_worthwhile(from, to, journey) and first <= journey.departs <= last
     }
+  }
+
+  claim if succeeds {
+    every journey in result { @has_fewest_legs(from, to, journey) }
   }
 
   claim if succeeds and from == to { result.is_empty() }
@@ -146,6 +152,7 @@ pub fn Network.quickest(
     @is_journey(from, to, journey) and journey.departs >= ready and journey.arrives <= deadline
   }
 
+  claim if succeeds and result is some(journey) { @has_fewest_legs(from, to, journey) }
   claim if succeeds {
     every other: Journey {
       if @is_journey(from, to, other) and other.departs >= ready and other.arrives <= deadline {

@@ -36,6 +36,17 @@ pub spec fn Network.is_worthwhile(self, from: Node, to: Node, journey: Journey) 
   }
 }
 
+// Whether no journey with the same times has fewer legs.
+pub spec fn Network.has_fewest_legs(self, from: Node, to: Node, journey: Journey) -> Bool {
+  every other: Journey {
+    if @is_journey(from, to, other)
+        and other.departs == journey.departs
+        and other.arrives == journey.arrives {
+      journey.legs.size <= other.legs.size
+    }
+  }
+}
+
 // Whether one node comes before another in the change times.
 pub spec fn Network.lists_before(self, first: Node, second: Node) -> Bool {
   @change_times.position(first) is some(a) and @change_times.position(second) is some(b) and a < b

@@ -26,7 +26,8 @@ type Search<Node: Key + Copy + Owned> {
 }
 
 // An arrival by one connection. `previous` is the step that led to it, or none for a first leg.
-data Step { connection: Size, stop: Size, arrives: Int, previous: Size? }
+// `legs` counts the connections from the origin.
+data Step { connection: Size, stop: Size, arrives: Int, previous: Size?, legs: ProofOnly<Int> }
 
 data Best { arrives: Int, step: Size }
 
@@ -82,6 +83,14 @@ fn Search.next_journey(edit self, target: Size, limit: Int) -> Journey? {
   }
 
   claim if result is some(journey) {
+    @network.has_fewest_legs(
+      @network.change_times.key_at(@origin),
+      @network.change_times.key_at(target),
+      journey,
+    )
+  }
+
+  claim if result is some(journey) {
     @starts_left() < (old self).starts_left()
       and journey.legs.size <= (old self).untaken() - @untaken()
   }
@@ -105,6 +114,7 @@ fn Search.next_journey(edit self, target: Size, limit: Int) -> Journey? {
     if @best[target] is some(best) and some(best.arrives) != before {
       proof nothing_is_missed(self, target)
       prove best.step >= earlier.steps.size
+      proof best_has_fewest_legs(self, earlier.steps.size, target, best)
       return Journey {
         departs,
         arrives: best.arrives,
@@ -140,7 +150,7 @@ fn Search.previous_departure(self) -> Int? {
 // before `start`.
 fn Search.legs_to(self, last: Size, start: ProofOnly<Size>) -> List<Size> {
   proved require @is_sound() and start <= last < @steps.size and stand_alone(@steps, start)
-  claim result.size <= @steps.size - start
+  claim result.size == @steps[last].legs and result.size <= @steps.size - start
   claim cost.steps() <= 2 * (@steps.size - start)
   claim result.size > 0
     and @network.connections.get(result[0]) is some(first)
@@ -155,6 +165,7 @@ fn Search.legs_to(self, last: Size, start: ProofOnly<Size>) -> List<Size> {
   while @steps[at].previous is some(previous) {
     invariant legs[0] == @steps[last].connection and legs[legs.size - 1] == @steps[at].connection
     invariant every i in 1..legs.size { @network.can_change(legs[i], legs[i - 1]) }
+    invariant legs.size + @steps[at].legs == @steps[last].legs + 1
     invariant at >= start and legs.size <= last - at + 1 and cost.steps() <= legs.size
     decreases at
 
@@ -172,17 +183,28 @@ fn Search.leave_from(edit self, ready: Int) {
   claim @is_settled() and @has_same_goal(old self) and @ready == ready
   claim every stop in 0..@best.size { @bound(stop) <= (old self).bound(stop) }
   claim @only_adds_to(old self) and stand_alone(@steps, old @steps.size)
+  claim @is_breadth_first(old @steps.size)
   claim cost.steps() <= 65 + 67 * ((old self).untaken() - @untaken())
   claim @steps.size + @untaken() <= old @steps.size + (old self).untaken()
 
+  spec start = @steps.size
+  prove every at in 0..start { @reaches_all_after(start, at) } by {
+    step = @steps[at]
+    onward = step.arrives + @network.change_times.value_at(step.stop)
+    what_is_taken_is_reached(self, start, step.stop, onward, 0)
+  }
+
   @ready = ready
   @take_departures(@origin, ready, none)
+  proof what_is_taken_is_reached(self, start, @origin, ready, 1)
   while @followed < @steps.size {
     // Once the queue is empty, these make the search settled.
     invariant @is_sound() and @taken_from[@origin] <= ready
     invariant @only_adds_to(old self)
       and stand_alone(@steps, old @steps.size)
       and @followed >= old @followed
+    invariant is_in_layers(@steps, start, @followed)
+    invariant @is_breadth_first(start)
     invariant @steps.size + @untaken() <= old @steps.size + (old self).untaken()
     invariant cost.steps()
       <= 65 + 66 * (@followed - old @followed) + (old self).untaken() - @untaken()
@@ -190,7 +212,16 @@ fn Search.leave_from(edit self, ready: Int) {
 
     step = @steps[@followed]
     change_time = @network.change_times.value_at(step.stop)
+    spec earlier = self
     @take_departures(step.stop, i128(step.arrives) + change_time, @followed)
+    proof what_is_reached_stays_so(earlier, self, start)
+    proof what_is_taken_is_reached(
+      self,
+      start,
+      step.stop,
+      step.arrives + change_time,
+      step.legs + 1,
+    )
     @followed += 1
   }
 }
@@ -238,7 +269,8 @@ fn Search.take_departures(edit self, stop: Size, ready: i128, previous: Size?) {
     if departs >= taken_from { break }
     if arrives > @deadline or (@best[to] is some(best) and best.arrives <= arrives) { continue }
     @best[to] = Best { arrives, step: @steps.size }
-    @steps.push(Step { connection, stop: to, arrives, previous })
+    spec legs = if previous is some(before) { @steps[before].legs + 1 } else { 1 }
+    @steps.push(Step { connection, stop: to, arrives, previous, legs: proof_only(legs) })
   }
 
   @taken_from[stop] = ready
@@ -261,6 +293,7 @@ fn Network.worthwhile_journeys(
     @is_worthwhile(from, to, journey) and journey.departs >= ready and journey.arrives <= deadline
   }
 
+  claim every journey in result { @has_fewest_legs(from, to, journey) }
   claim result.strictly_sorted((a, b) => a.departs < b.departs)
   claim every other: Journey {
     if @is_journey(from, to, other) and other.departs >= ready and other.arrives <= deadline {
@@ -282,6 +315,7 @@ fn Network.worthwhile_journeys(
       @is_worthwhile(from, to, each) and each.departs >= ready and each.arrives <= deadline
     }
 
+    invariant every each in found { @has_fewest_legs(from, to, each) }
     invariant every each in found { each.departs >= search.ready }
     invariant found.strictly_sorted((a, b) => a.departs > b.departs)
     invariant every other: Journey {

@@ -10,6 +10,7 @@ spec fn Search.is_sound(self) -> Bool {
     and @followed <= @steps.size
     and (every at, step in @steps { is_real(@network, @origin, @ready, @steps, at, step) })
     and (every stop, best in @best { is_recorded(@steps, @deadline, stop, best) })
+    and (every at, step in @steps { is_best_or_beaten(@best, at, step) })
     and (every at in 0..@followed { is_followed(@network, @taken_from, @steps[at]) })
     and every stop, board in @network.boards {
       every departure in board {
@@ -35,12 +36,14 @@ spec fn is_real<Node: Key + Copy + Owned>(
   connection = network.connections.get(step.connection) else return false
   network.is_at(connection.to, step.stop)
     and connection.arrives == step.arrives
+    and 1 <= step.legs <= at + 1
     and if step.previous is some(previous) {
       previous < at
         and previous < steps.size
         and network.can_change(steps[previous].connection, step.connection)
+        and step.legs == steps[previous].legs + 1
     } else {
-      network.is_at(connection.from, origin) and connection.departs >= ready
+      network.is_at(connection.from, origin) and connection.departs >= ready and step.legs == 1
     }
 }
 
@@ -48,6 +51,13 @@ spec fn is_recorded(steps: [Step], deadline: Int, stop: Int, best: Best?) -> Boo
   found = best else return true
   step = steps.get(found.step) else return false
   step.stop == stop and step.arrives == found.arrives and found.arrives <= deadline
+}
+
+// Whether a step is the best at its stop, or else a strictly earlier one is.
+spec fn is_best_or_beaten(best: [Best?], at: Int, step: Step) -> Bool {
+  step.stop < best.size
+    and best[step.stop] is some(found)
+    and (found.step == at or found.arrives < step.arrives)
 }
 
 // Whether all that can be caught after a step has been taken.
