@@ -8,10 +8,10 @@ import cost
 import ./journeys { Journey, Network }
 
 // Being ready later never gives an earlier arrival, or a way where there was none.
-pub proof fn later_is_never_earlier(
-  network: Network<Text>,
-  from: Text,
-  to: Text,
+pub proof fn later_is_never_earlier<Node: Key + Copy + Owned>(
+  network: Network<Node>,
+  from: Node,
+  to: Node,
   early: Int,
   late: Int,
 ) {
@@ -22,10 +22,10 @@ pub proof fn later_is_never_earlier(
 }
 
 // Whoever is ready by the latest departure makes the deadline, and nobody else does.
-pub proof fn latest_departure_is_the_last_chance(
-  network: Network<Text>,
-  from: Text,
-  to: Text,
+pub proof fn latest_departure_is_the_last_chance<Node: Key + Copy + Owned>(
+  network: Network<Node>,
+  from: Node,
+  to: Node,
   ready: Int,
   deadline: Int,
 ) {
@@ -35,10 +35,10 @@ pub proof fn latest_departure_is_the_last_chance(
 }
 
 // A profile omits any journey for which another leaves no earlier and arrives sooner.
-pub proof fn profile_omits_the_overtaken(
-  network: Network<Text>,
-  from: Text,
-  to: Text,
+pub proof fn profile_omits_the_overtaken<Node: Key + Copy + Owned>(
+  network: Network<Node>,
+  from: Node,
+  to: Node,
   first: Int,
   last: Int,
   other: Journey,
@@ -99,6 +99,13 @@ fn use_everything<Node: Key + Copy + Owned>(given: Network<Node>, from: Node, to
   _ = network.profile(from, to, time, time)
   _ = network.quickest(from, to, time)
   _ = network.reachable(from, time)
+
+  // These steps prove nothing here. They only have the laws above proved for this kind of node.
+  proof {
+    later_is_never_earlier(network, from, to, time, time)
+    profile_omits_the_overtaken(network, to, to, 0, 0, Journey { departs: 0, arrives: 0, legs: [] })
+    if network.change_times.has(to) { latest_departure_is_the_last_chance(network, to, to, 0, 0) }
+  }
 }
 
 pub data Berth { port: Text, number: u8 }
