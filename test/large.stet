@@ -1,15 +1,34 @@
-// Runs each query on large networks, checks the answers, and prints how long they took.
+// Runs each query on large networks, and checks the answers and how long they took.
 import journeys { Connection, Network }
 import random
 
 const day = 86_400
 const side = 100
 
-fn timed<T, E>(label: Str, work: fn() -> T fails E) -> T fails E {
+// A query may take this many times as long as building its network, which allows for the speed of
+// the machine. The slowest takes about 3 times as long, and one that takes connections again takes
+// thousands.
+const builds_per_query = 100
+
+fn timed<T, E>(label: Str, limit: Duration, work: fn() -> T fails E) -> T fails E {
   start = Clock.monotonic()
   answer = work()
-  Console.print("  {label}: {Clock.monotonic() - start}")
+  took = Clock.monotonic() - start
+  Console.print("  {label}: {took}")
+  if took > limit { panic("that was too slow") }
   answer
+}
+
+// Returns a network, and how long a query on it may take.
+fn build(
+  take changes: Map<Int, Int>,
+  take connections: List<Connection<Int>>,
+) -> (Network<Int>, Duration) {
+  start = Clock.monotonic()
+  network = Network.new(changes, connections)
+  took = Clock.monotonic() - start
+  Console.print("  build: {took}")
+  (network, took * builds_per_query)
 }
 
 fn confirm(holds: Bool, what: Str) {
@@ -66,18 +85,18 @@ fn try_city() {
   connections = city()
   Console.print("A city of {side * side} stops and {connections.size} connections")
   changes = change_times(side * side, stop => stop % 4 * 40)
-  network = timed("build", () => Network.new(changes, connections))
+  (network, limit) = build(changes, connections)
 
   (from, to, ready) = (30 * side + 30, 50 * side + 50, day / 4)
-  plain = timed("plain scan", () => scan(network, from, ready))
-  confirm(timed("reachable", () => network.reachable(from, ready)) == plain, "reachable")
+  plain = timed("plain scan", limit, () => scan(network, from, ready))
+  confirm(timed("reachable", limit, () => network.reachable(from, ready)) == plain, "reachable")
 
-  early = timed("earliest_arrival", () => network.earliest_arrival(from, to, ready))
+  early = timed("earliest_arrival", limit, () => network.earliest_arrival(from, to, ready))
   confirm(early?.arrives == plain[to], "earliest_arrival")
-  late = timed("latest_departure", () => network.latest_departure(from, to, plain[to]))
+  late = timed("latest_departure", limit, () => network.latest_departure(from, to, plain[to]))
   confirm(late == early, "latest_departure")
 
-  profile = timed("profile", () => network.profile(from, to, 0, day))
+  profile = timed("profile", limit, () => network.profile(from, to, 0, day))
   confirm(profile.size > 5, "the profile's size")
   var since = 0
   for journey in profile {
@@ -87,7 +106,7 @@ fn try_city() {
   }
 
   confirm(not scan(network, from, since).has(to), "the profile's end")
-  quickest = timed("quickest", () => network.quickest(from, to, 0))
+  quickest = timed("quickest", limit, () => network.quickest(from, to, 0))
   confirm(quickest?.duration() == profile.map(journey => journey.duration()).min(), "quickest")
 }
 
@@ -102,10 +121,13 @@ fn try_instant_chain() {
     arrives: 7,
   })
 
-  network = Network.new(change_times(count + 1, _ => 0), connections)
-  journey = timed("earliest_arrival", () => network.earliest_arrival(0, count, 0))
+  (network, limit) = build(change_times(count + 1, _ => 0), connections)
+  journey = timed("earliest_arrival", limit, () => network.earliest_arrival(0, count, 0))
   confirm(journey?.legs.size == count, "the chain's legs")
-  confirm(timed("reachable", () => network.reachable(0, 7)).size == count + 1, "the chain's nodes")
+  confirm(
+    timed("reachable", limit, () => network.reachable(0, 7)).size == count + 1,
+    "the chain's nodes",
+  )
 }
 
 // A fresh search for each departure would visit every spoke each time.
@@ -118,9 +140,15 @@ fn try_busy_hub() {
     connections.push(Connection { from: 1, to: time + 2, departs: count, arrives: count })
   }
 
-  network = Network.new(change_times(count + 2, _ => 0), connections)
-  profile = timed("profile", () => network.profile(0, 1, 0, count))
+  (network, limit) = build(change_times(count + 2, _ => 0), connections)
+  profile = timed("profile", limit, () => network.profile(0, 1, 0, count))
   confirm(profile.size == count, "the hub's profile")
+  quickest = timed("quickest", limit, () => network.quickest(0, 1, 0))
+  confirm(quickest == profile[0], "the hub's quickest journey")
+
+  // Every departure is tried, though only the last is worthwhile.
+  to_spoke = timed("profile to a spoke", limit, () => network.profile(0, 2, 0, count))
+  confirm(to_spoke.map(journey => journey.departs) == [count - 1], "the spoke's profile")
 }
 
 fn main() {
