@@ -52,9 +52,12 @@ These hold for every network and every time, up to the ends of Int's range. rule
 - A profile has only worthwhile journeys that leave in the period, in order. Between two different nodes, it has one for every worthwhile departure in the period. From a node to itself, it's empty.
 - `reachable` has exactly the nodes that some journey reaches in time, each with its earliest arrival, in the order of the change times.
 - Building and querying fail exactly for the reasons above, and a failure names a node or a connection that's at fault. They always end, and never panic, unless memory runs out.
-- A search takes each connection at most once, however often it's resumed, so a query's work is at most in proportion to the number of connections and nodes. proved.stet has the limits, for nodes that are Ints. They count Stet's steps, which are roughly passes of a loop, and assume that looking up a node takes constant time. They're loose, so they rule out a slower kind of search but not a slowdown by a constant factor.
+- A search takes each connection at most once, however often it's resumed (proofs/work.stet). The proof reads a record that `take_departures` adds to as it takes each one, so it says nothing about other work, or about how many searches a query makes.
 
 The proofs are checked for nodes that are Ints, Texts, and one type each of record, variant, tuple, list and optional (proved.stet).
 
 ## What's only tested
-The wording of the failures, and that a deadline which is left out is no limit. Every query is also compared with a brute-force list of all the journeys in small random networks, and checked against a plain scan on a large one.
+- Speed. test/large.stet fails if a query on one of three large networks takes more than 100 times as long as building it. That catches a new search for each departure in a profile, but not a query that's a few times slower.
+- The wording of the failures, and that a deadline which is left out is no limit.
+
+Every query is also compared with a brute-force list of all the journeys in small random networks, and checked against a plain scan on a large one. Nothing is left to be checked at run time, apart from the failures above.

@@ -9,8 +9,6 @@ must not panic
 
 part network, rules, search, proofs/search, proofs/legs, proofs/work
 
-import cost
-
 // One use of a link, such as a sailing. It only goes one way, and it may take no time at all.
 pub data Connection<Node: Key + Copy + Owned> { from: Node, to: Node, departs: Int, arrives: Int }
 

@@ -14,7 +14,7 @@ pub type Network<Node: Key + Copy + Owned> {
 }
   claim every _, change_time in @change_times { change_time >= 0 }
   claim every connection in @connections { is_usable(connection, @change_times) }
-  // The boards have every connection, each at its own stop, and nothing else.
+  // The boards have every connection once, at its own stop, and nothing else.
   claim @boards.size == @change_times.size
   claim @boards.sum(board => board.size) == @connections.size
   claim every stop, board in @boards {
@@ -23,6 +23,7 @@ pub type Network<Node: Key + Copy + Owned> {
   claim every index, connection in @connections {
     is_on_a_board(index, connection, @change_times, @boards)
   }
+  claim every board in @boards { board.all_distinct(departure => departure.connection) }
   claim every board in @boards { board.sorted((a, b) => a.departs < b.departs) }
 
 // A connection as a search reads it. `connection` is its position in the caller's list.
@@ -80,6 +81,11 @@ pub fn Network.new(
   var boards = List.filled(change_times.size, List<Departure>())
   for index, connection in connections {
     invariant boards.sum(board => board.size) == index
+    invariant every board in boards { board.all_distinct(departure => departure.connection) }
+    invariant every board in boards {
+      every departure in board { departure.connection < index }
+    }
+
     invariant every done in 0..index {
       is_on_a_board(done, connections[done], change_times, boards)
     }
@@ -97,6 +103,7 @@ pub fn Network.new(
 
   for stop in 0..boards.size {
     invariant boards.sum(board => board.size) == connections.size
+    invariant every board in boards { board.all_distinct(departure => departure.connection) }
     invariant every done in 0..stop { boards[done].sorted((a, b) => a.departs < b.departs) }
 
     boards[stop].sort_by_int(departure => departure.departs)

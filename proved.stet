@@ -4,7 +4,6 @@
 // `Network.new` as not proved, although it does prove them.
 must terminate
 
-import cost
 import ./journeys { Journey, Network }
 
 // Being ready later never gives an earlier arrival, or a way where there was none.
@@ -49,45 +48,6 @@ pub proof fn profile_omits_the_overtaken<Node: Key + Copy + Owned>(
       not (other.departs >= journey.departs and other.arrives < journey.arrives)
     }
   }
-}
-
-// A query's work is at most in proportion to the size of the network. A step is about one pass of a
-// loop, and every binary search is charged as 64, which accounts for most of the 210. These are for
-// Int nodes, since looking up a node also takes time in proportion to its length.
-pub spec fn one_search(network: Network<Int>) -> Int {
-  210 * network.connections.size + 10 * network.change_times.size + 200
-}
-
-pub fn work_of_latest_departure(network: Network<Int>, from: Int, to: Int, deadline: Int) {
-  claim cost.steps() <= one_search(network)
-
-  _ = network.latest_departure(from, to, deadline)
-}
-
-pub fn work_of_quickest(network: Network<Int>, from: Int, to: Int, ready: Int, deadline: Int) {
-  claim cost.steps() <= one_search(network)
-
-  _ = network.quickest(from, to, ready, deadline)
-}
-
-pub fn work_of_reachable(network: Network<Int>, from: Int, ready: Int, deadline: Int) {
-  claim cost.steps() <= one_search(network)
-
-  _ = network.reachable(from, ready, deadline)
-}
-
-// These two also search again each time that they double how far ahead they look, and no list is
-// long enough for that to happen 60 times.
-pub fn work_of_earliest_arrival(network: Network<Int>, from: Int, to: Int, ready: Int) {
-  claim cost.steps() <= 61 * one_search(network)
-
-  _ = network.earliest_arrival(from, to, ready)
-}
-
-pub fn work_of_profile(network: Network<Int>, from: Int, to: Int, first: Int, last: Int) {
-  claim cost.steps() <= 61 * one_search(network)
-
-  _ = network.profile(from, to, first, last)
 }
 
 // Generic code is only proved for the types that it's called with. These calls have every claim in

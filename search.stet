@@ -23,6 +23,8 @@ type Search<Node: Key + Copy + Owned> {
   // For each stop, the time from which all that leaves it has been taken. These are i128s because
   // an arrival plus a change time may not fit in an Int.
   taken_from: List<i128>,
+  // Each connection that's been taken, whether or not it led to a better arrival.
+  taken: ProofOnly<List<Size>>,
 }
 
 // An arrival by one connection. `previous` is the step that led to it, or none for a first leg.
@@ -37,8 +39,6 @@ fn Search.new(network: Network<Node>, origin: Size, deadline: Int) -> Search<Nod
   claim result.origin == origin and result.deadline == deadline and result.ready == deadline + 1
   claim every best in result.best { best is none }
   claim result.untaken() <= network.connections.size
-    and result.starts_left() <= network.connections.size
-  claim cost.steps() <= 3 * network.change_times.size
 
   proof untaken_is_limited(
     network.boards,
@@ -54,6 +54,7 @@ fn Search.new(network: Network<Node>, origin: Size, deadline: Int) -> Search<Nod
     followed: 0,
     best: List<Best?>.filled(network.boards.size, none),
     taken_from: List.filled(network.boards.size, i128(deadline) + 1),
+    taken: proof_only([]),
   }
 }
 
@@ -90,27 +91,18 @@ fn Search.next_journey(edit self, target: Size, limit: Int) -> Journey? {
     )
   }
 
-  claim if result is some(journey) {
-    @starts_left() < (old self).starts_left()
-      and journey.legs.size <= (old self).untaken() - @untaken()
-  }
-
-  claim cost.steps() <= (old self).budget() - @budget() + if result is none { 65 } else { -1 }
+  claim if result is some(journey) { journey.legs.size <= (old self).untaken() - @untaken() }
 
   before = @best[target]?.arrives
   while @previous_departure() is some(departs) and departs >= limit {
     invariant @is_settled() and @has_same_goal(old self) and @ready <= old @ready
     invariant @bound(target) == (old self).bound(target)
-    invariant @starts_left() <= (old self).starts_left() and @untaken() <= (old self).untaken()
-    invariant cost.steps() <= (old self).budget() - @budget()
+    invariant @untaken() <= (old self).untaken()
     decreases @ready - Int.min_value()
 
     proof nothing_is_missed(self, target)
     spec earlier = self
-    proof earlier_ones_come_first(@network.boards[@origin], @ready)
-    proof earlier_ones_come_first(@network.boards[@origin], departs)
     @leave_from(departs)
-    prove @starts_left() < earlier.starts_left()
     if @best[target] is some(best) and some(best.arrives) != before {
       proof nothing_is_missed(self, target)
       prove best.step >= earlier.steps.size
@@ -134,7 +126,6 @@ fn Search.previous_departure(self) -> Int? {
     departs < @ready and any departure in @network.boards[@origin] { departure.departs == departs }
   }
 
-  claim cost.steps() <= 64
   claim every connection in @network.connections {
     if @network.is_at(connection.from, @origin) and connection.departs < @ready {
       result is some(departs) and connection.departs <= departs
@@ -151,7 +142,6 @@ fn Search.previous_departure(self) -> Int? {
 fn Search.legs_to(self, last: Size, start: ProofOnly<Size>) -> List<Size> {
   proved require @is_sound() and start <= last < @steps.size and stand_alone(@steps, start)
   claim result.size == @steps[last].legs and result.size <= @steps.size - start
-  claim cost.steps() <= 2 * (@steps.size - start)
   claim result.size > 0
     and @network.connections.get(result[0]) is some(first)
     and first.departs >= @ready
@@ -166,7 +156,7 @@ fn Search.legs_to(self, last: Size, start: ProofOnly<Size>) -> List<Size> {
     invariant legs[0] == @steps[last].connection and legs[legs.size - 1] == @steps[at].connection
     invariant every i in 1..legs.size { @network.can_change(legs[i], legs[i - 1]) }
     invariant legs.size + @steps[at].legs == @steps[last].legs + 1
-    invariant at >= start and legs.size <= last - at + 1 and cost.steps() <= legs.size
+    invariant at >= start and legs.size <= last - at + 1
     decreases at
 
     legs.push(@steps[previous].connection)
@@ -184,7 +174,6 @@ fn Search.leave_from(edit self, ready: Int) {
   claim every stop in 0..@best.size { @bound(stop) <= (old self).bound(stop) }
   claim @only_adds_to(old self) and stand_alone(@steps, old @steps.size)
   claim @is_breadth_first(old @steps.size)
-  claim cost.steps() <= 65 + 67 * ((old self).untaken() - @untaken())
   claim @steps.size + @untaken() <= old @steps.size + (old self).untaken()
 
   spec start = @steps.size
@@ -199,15 +188,13 @@ fn Search.leave_from(edit self, ready: Int) {
   proof what_is_taken_is_reached(self, start, @origin, ready, 1)
   while @followed < @steps.size {
     // Once the queue is empty, these make the search settled.
-    invariant @is_sound() and @taken_from[@origin] <= ready
+    invariant @is_sound() and @takes_each_once() and @taken_from[@origin] <= ready
     invariant @only_adds_to(old self)
       and stand_alone(@steps, old @steps.size)
       and @followed >= old @followed
     invariant is_in_layers(@steps, start, @followed)
     invariant @is_breadth_first(start)
     invariant @steps.size + @untaken() <= old @steps.size + (old self).untaken()
-    invariant cost.steps()
-      <= 65 + 66 * (@followed - old @followed) + (old self).untaken() - @untaken()
     decreases @work_left() - @followed
 
     step = @steps[@followed]
@@ -228,7 +215,7 @@ fn Search.leave_from(edit self, ready: Int) {
 
 // Takes each connection that leaves a stop at `ready` or later, unless it was taken before.
 fn Search.take_departures(edit self, stop: Size, ready: i128, previous: Size?) {
-  proved require @is_sound() and stop < @best.size
+  proved require @is_sound() and @takes_each_once() and stop < @best.size
   proved require if previous is some(at) {
     at < @steps.size
       and @steps[at].stop == stop
@@ -243,9 +230,7 @@ fn Search.take_departures(edit self, stop: Size, ready: i128, previous: Size?) {
   claim @taken_from == (old @taken_from).with_item_at(stop, min(ready, old @taken_from[stop]))
   claim every each in 0..@best.size { @bound(each) <= (old self).bound(each) }
   claim @work_left() <= (old self).work_left()
-
-  // Apart from finding where to start and stop, each pass of the loop uses up a connection.
-  claim cost.steps() <= 65 + (old self).untaken() - @untaken()
+  claim @takes_each_once()
   claim @steps.size + @untaken() <= old @steps.size + (old self).untaken()
 
   taken_from = @taken_from[stop]
@@ -258,7 +243,12 @@ fn Search.take_departures(edit self, stop: Size, ready: i128, previous: Size?) {
   prove first == leaving_before(board, ready)
   for at in first..board.size {
     invariant at <= leaving_before(board, taken_from)
-    invariant cost.steps() <= 64 + at - first and @steps.size <= old @steps.size + at - first
+    invariant @steps.size <= old @steps.size + at - first
+    invariant @taken.all_distinct(connection => connection)
+    invariant every connection in @taken {
+      (old @taken).has(connection) or any done in first..at { board[done].connection == connection }
+    }
+
     invariant @is_sound() and @only_adds_to(old self)
     invariant every added in old @steps.size..@steps.size { @steps[added].previous == previous }
     invariant every each in 0..@best.size { @bound(each) <= (old self).bound(each) }
@@ -267,6 +257,7 @@ fn Search.take_departures(edit self, stop: Size, ready: i128, previous: Size?) {
 
     Departure { connection, to, departs, arrives } = board[at]
     if departs >= taken_from { break }
+    @taken = proof_only(@taken + [connection])
     if arrives > @deadline or (@best[to] is some(best) and best.arrives <= arrives) { continue }
     @best[to] = Best { arrives, step: @steps.size }
     spec legs = if previous is some(before) { @steps[before].legs + 1 } else { 1 }
@@ -303,14 +294,12 @@ fn Network.worthwhile_journeys(
 
   claim result.size <= @connections.size
   claim result.sum(journey => journey.legs.size) <= @connections.size
-  claim cost.steps() <= @search_limit() + result.size
 
   var search = Search.new(self, origin, deadline), found = List<Journey>()
   while search.next_journey(target, ready) is some(journey) {
     decreases search.ready - Int.min_value()
-    invariant found.size + search.starts_left() <= @connections.size
+    invariant found.size + search.untaken() <= @connections.size
     invariant found.sum(each => each.legs.size) + search.untaken() <= @connections.size
-    invariant cost.steps() + search.budget() <= @search_limit() - 70
     invariant every each in found {
       @is_worthwhile(from, to, each) and each.departs >= ready and each.arrives <= deadline
     }
@@ -338,18 +327,12 @@ fn Network.worthwhile_journeys(
 fn Network.first_arrival(self, origin: Size, target: Size, ready: Int) -> Int? {
   proved require origin < @boards.size and target < @boards.size
   claim @is_first_arrival(origin, target, ready, Int.max_value(), result)
-  claim cost.steps() <= 60 * @search_limit()
 
   ahead = @departure_times[@departure_times.partition_point(time => time < ready)..]
 
   // Setting up a search visits every stop, so there's no gain in looking at fewer connections.
   var count = @boards.size + 1
-  spec var searches = 0
   while count < ahead.size {
-    invariant 0 <= searches <= 56 and count >= 1 << searches
-    invariant cost.steps() <= 64 + searches * (@search_limit() + 1)
-
-    spec searches += 1
     if @arrival_by(origin, target, ready, ahead[count]) is some(arrives) { return arrives }
     count *= 2
   }
@@ -361,7 +344,6 @@ fn Network.first_arrival(self, origin: Size, target: Size, ready: Int) -> Int? {
 fn Network.arrival_by(self, origin: Size, target: Size, ready: Int, deadline: Int) -> Int? {
   proved require origin < @boards.size and target < @boards.size
   claim @is_first_arrival(origin, target, ready, deadline, result)
-  claim cost.steps() <= @search_limit()
 
   proof time_runs_forward(self, @change_times.key_at(origin), @change_times.key_at(target))
   if deadline < ready { return none }

@@ -21,7 +21,7 @@ spec fn Search.is_sound(self) -> Bool {
 
 // Whether the search has nothing left to do for its present start.
 spec fn Search.is_settled(self) -> Bool {
-  @is_sound() and @followed == @steps.size and @taken_from[@origin] <= @ready
+  @is_sound() and @takes_each_once() and @followed == @steps.size and @taken_from[@origin] <= @ready
 }
 
 // Whether a step's connection could really be caught, at the origin or after an earlier step.

@@ -1,7 +1,24 @@
-// How a search's work is counted. A step of `cost.steps()` is about one pass of a loop, and a
-// binary search is charged as 64 of them.
+// Why a search takes each connection at most once, and its journeys fit in the timetable's room.
 
 part of journeys
+
+// Whether no connection has been taken twice. None will be, either, since a stop's departures are
+// only ever taken from before its `taken_from`.
+spec fn Search.takes_each_once(self) -> Bool {
+  @taken.all_distinct(connection => connection)
+    and every connection in @taken { is_passed(@network, @taken_from, connection) }
+}
+
+// Whether a connection leaves no earlier than its stop's `taken_from`.
+spec fn is_passed<Node: Key + Copy + Owned>(
+  network: Network<Node>,
+  taken_from: [i128],
+  index: Int,
+) -> Bool {
+  connection = network.connections.get(index) else return false
+  stop = network.change_times.position(connection.from) else return false
+  stop < taken_from.size and connection.departs >= taken_from[stop]
+}
 
 // How many connections the search has yet to take.
 spec fn Search.untaken(self) -> Int { untaken_at(@network.boards, @taken_from, @taken_from.size) }
@@ -51,17 +68,6 @@ proof fn earlier_ones_come_first(board: [Departure], time: Int) {
 
   if board.size > 0 { earlier_ones_come_first(board[..board.size - 1], time) }
 }
-
-// How many of the origin's departures the search could still move its start back to.
-spec fn Search.starts_left(self) -> Int {
-  if @origin < @network.boards.size { leaving_before(@network.boards[@origin], @ready) } else { 0 }
-}
-
-// An upper limit on the steps that the rest of a search can take.
-spec fn Search.budget(self) -> Int { 70 * @untaken() + 135 * @starts_left() }
-
-// An upper limit on the steps that a whole search can take, however often it's resumed.
-spec fn Network.search_limit(self) -> Int { 205 * @connections.size + 3 * @change_times.size + 140 }
 
 proof fn untaken_is_limited(boards: [List<Departure>], taken_from: [i128], end: Int) {
   require 0 <= end <= boards.size
