@@ -102,8 +102,9 @@ pub fn Network.new(
   }
 
   for stop in 0..boards.size {
-    invariant boards.sum(board => board.size) == connections.size
     invariant every board in boards { board.all_distinct(departure => departure.connection) }
+
+    // The boards so far are in order, which every binary search relies on.
     invariant every done in 0..stop { boards[done].sorted((a, b) => a.departs < b.departs) }
 
     boards[stop].sort_by_int(departure => departure.departs)

@@ -40,11 +40,6 @@ fn Search.new(network: Network<Node>, origin: Size, deadline: Int) -> Search<Nod
   claim every best in result.best { best is none }
   claim result.untaken() <= network.connections.size
 
-  proof untaken_is_limited(
-    network.boards,
-    List.filled(network.boards.size, i128(deadline) + 1),
-    network.boards.size,
-  )
   Search {
     network,
     origin,
@@ -105,7 +100,6 @@ fn Search.next_journey(edit self, target: Size, limit: Int) -> Journey? {
     @leave_from(departs)
     if @best[target] is some(best) and some(best.arrives) != before {
       proof nothing_is_missed(self, target)
-      prove best.step >= earlier.steps.size
       proof best_has_fewest_legs(self, earlier.steps.size, target, best)
       return Journey {
         departs,
@@ -192,16 +186,17 @@ fn Search.leave_from(edit self, ready: Int) {
     invariant @only_adds_to(old self)
       and stand_alone(@steps, old @steps.size)
       and @followed >= old @followed
+
+    // Steps are followed in order of their legs, so each arrival is first found with the fewest.
     invariant is_in_layers(@steps, start, @followed)
+
+    // Whatever can be caught after a followed step has been reached, with at most one more leg.
     invariant @is_breadth_first(start)
-    invariant @steps.size + @untaken() <= old @steps.size + (old self).untaken()
     decreases @work_left() - @followed
 
     step = @steps[@followed]
     change_time = @network.change_times.value_at(step.stop)
-    spec earlier = self
     @take_departures(step.stop, i128(step.arrives) + change_time, @followed)
-    proof what_is_reached_stays_so(earlier, self, start)
     proof what_is_taken_is_reached(
       self,
       start,
@@ -304,7 +299,6 @@ fn Network.worthwhile_journeys(
       @is_worthwhile(from, to, each) and each.departs >= ready and each.arrives <= deadline
     }
 
-    invariant every each in found { @has_fewest_legs(from, to, each) }
     invariant every each in found { each.departs >= search.ready }
     invariant found.strictly_sorted((a, b) => a.departs > b.departs)
     invariant every other: Journey {

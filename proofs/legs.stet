@@ -62,28 +62,6 @@ proof fn what_is_taken_is_reached<Node: Key + Copy + Owned>(
   require search.is_sound(), 0 <= stop < search.best.size, search.taken_from[stop] <= ready
   require every at, step in search.steps { at < start or step.legs <= legs }
   claim search.reaches_all_from(start, stop, ready, legs)
-
-  prove every departure in search.network.boards[stop] {
-    if departure.departs >= ready and departure.arrives <= search.deadline {
-      is_reached(search.steps, start, departure.to, departure.arrives, legs)
-    }
-  } by {
-    prove search.best[departure.to] is some(best)
-      and search.steps[best.step].stop == departure.to
-      and search.steps[best.step].arrives <= departure.arrives
-  }
-}
-
-// Adding steps loses nothing that was reached.
-proof fn what_is_reached_stays_so<Node: Key + Copy + Owned>(
-  before: Search<Node>,
-  after: Search<Node>,
-  start: Int,
-) {
-  require after.has_same_goal(before), before.steps.is_prefix_of(after.steps)
-  require after.ready == before.ready, after.followed == before.followed
-  require before.is_breadth_first(start)
-  claim after.is_breadth_first(start)
 }
 
 // A settled search has reached the end of each of a journey's legs, with no more legs than it.

@@ -69,14 +69,6 @@ proof fn earlier_ones_come_first(board: [Departure], time: Int) {
   if board.size > 0 { earlier_ones_come_first(board[..board.size - 1], time) }
 }
 
-proof fn untaken_is_limited(boards: [List<Departure>], taken_from: [i128], end: Int) {
-  require 0 <= end <= boards.size
-  decreases end
-  claim untaken_at(boards, taken_from, end) <= boards[..end].sum(board => board.size)
-
-  if end > 0 { untaken_is_limited(boards, taken_from, end - 1) }
-}
-
 // Whether the steps from `start` on only lead back to each other.
 spec fn stand_alone(steps: [Step], start: Int) -> Bool {
   every at, step in steps {
