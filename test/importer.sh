@@ -19,3 +19,43 @@ readme_block stet > src/main.stet
 stet release
 out/main > "$work/printed"
 readme_block text | diff - "$work/printed"
+
+# A release only looks at the code that's called, and at generic code only for the types that it's
+# given. So this calls every query, for each kind of node.
+echo "Every query, for each kind of node"
+cat > src/main.stet <<'END'
+must only panic explicitly
+
+import scope/journeys { Connection, Journey, Network }
+
+data Berth { port: Text, number: u8 }
+type Place = sea | inside(Text, Place)
+
+fn has_right_answers<Node: Key + Copy + Owned>(a: Node, b: Node) -> Bool {
+  times = Map<Node, Int>.of_pairs([(a, 0), (b, 0)])
+  network = Network.new(times, [Connection { from: a, to: b, departs: 1, arrives: 3 }])
+  only = Journey { departs: 1, arrives: 3, legs: [0] }
+  network.earliest_arrival(a, b, 0) == only
+    and network.latest_departure(a, b, 9) == only
+    and network.quickest(a, b, 0)?.duration() == 2
+    and network.profile(a, b, 0, 9) == [only]
+    and network.reachable(a, 0).values() == [0, 3]
+}
+
+fn use_everything<Node: Key + Copy + Owned>(a: Node, b: Node) {
+  is_right = has_right_answers(a, b) catch _ { panic("a valid call failed") }
+  if not is_right { panic("wrong answer") }
+}
+
+fn main() {
+  use_everything<Int>(1, 2)
+  use_everything<Text>("a", "b")
+  use_everything<(Int, Text)>((1, "a"), (1, "b"))
+  use_everything<List<Int>>([], [0])
+  use_everything<Int?>(none, some(0))
+  use_everything<Place>(:sea, :inside("Mull", :sea))
+  use_everything(Berth { port: "Oban", number: 1 }, Berth { port: "Oban", number: 2 })
+}
+END
+stet release
+out/main
