@@ -1,7 +1,7 @@
 # journeys
 A Stet package for networks whose links are only open at given times, like ferry sailings or radio windows between satellites. You list the connections, and the time needed to change at each node. It finds earliest arrivals, latest departures, quickest journeys, profiles of the worthwhile departures, and what can be reached.
 
-Add it with `stet add DIR scope/journeys`, where DIR is this folder and the scope is your choice.
+Add it with `stet add DIR scope/journeys`, where DIR is this folder and the scope is your choice. Your code that calls it can say `must only panic explicitly`, but not `must not panic` or `must terminate`: your release doesn't manage to repeat those two proofs.
 
 ```stet
 import scope/journeys { Connection, Network }
@@ -59,5 +59,6 @@ The proofs are checked for nodes that are Ints, Texts, and one type each of reco
 ## What's only tested
 - Speed. test/large.stet fails if a query on one of three large networks takes more than 100 times as long as building it. That catches a new search for each departure in a profile, but not a query that's a few times slower.
 - The wording of the failures, and that a deadline which is left out is no limit.
+- That a program which imports the package can be released (test/importer.sh).
 
-Every query is also compared with a brute-force list of all the journeys in small random networks, and checked against a plain scan on a large one. Nothing is left to be checked at run time, apart from the failures above.
+Every query is also compared with a brute-force list of all the journeys in small random networks, and checked against a plain scan on a large one. Your build keeps ten index checks in this package, which `stet add` calls unproved. They're proved here, for the kinds of node above.

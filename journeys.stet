@@ -4,9 +4,6 @@
 
 pub module
 
-// proved.stet adds that every call has to end.
-must not panic
-
 part network, rules, search, proofs/search, proofs/legs, proofs/work
 
 // One use of a link, such as a sailing. It only goes one way, and it may take no time at all.

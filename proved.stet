@@ -1,7 +1,9 @@
 // Laws about the package, in the spec's own words. This file is only here for its proofs.
 
-// This covers the whole package. If it's in journeys.stet, `stet prove` lists the invariants of
-// `Network.new` as not proved, although it does prove them.
+// These cover the whole package. They're here because no importer reads this file. Each importer's
+// release would have to meet a `must not panic` in journeys.stet, and it doesn't manage the proofs
+// of the search's indexes, which rest on claims.
+must not panic
 must terminate
 
 import ./journeys { Journey, Network }
