@@ -57,7 +57,7 @@ These hold for every network and every time, up to the ends of Int's range. rule
 The proofs are checked for nodes that are Ints, Texts, and one type each of record, variant, tuple, list and optional (proved.stet).
 
 ## What's only tested
-- Speed. test/large.stet fails if a query on one of three large networks takes more than 100 times as long as building it. That catches a new search for each departure in a profile, but not a query that's a few times slower.
+- Speed. test/large.stet fails if a query on one of three large networks takes more than 100 times as long as building it, or if 50,000 short queries on a long timetable do. That catches a new search for each departure in a profile, and a short query that reads the whole timetable. A query that's 20 times slower would pass.
 - The wording of the failures, and that a deadline which is left out is no limit.
 - That a program which imports the package can be released (test/importer.sh).
 

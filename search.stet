@@ -226,6 +226,9 @@ fn Search.take_departures(edit self, stop: Size, ready: i128, previous: Size?) {
   claim every each in 0..@best.size { @bound(each) <= (old self).bound(each) }
   claim @work_left() <= (old self).work_left()
   claim @takes_each_once()
+
+  // The record has an entry for each departure that the search has moved past.
+  claim @taken.size + @untaken() == old @taken.size + (old self).untaken()
   claim @steps.size + @untaken() <= old @steps.size + (old self).untaken()
 
   taken_from = @taken_from[stop]
@@ -239,6 +242,7 @@ fn Search.take_departures(edit self, stop: Size, ready: i128, previous: Size?) {
   for at in first..board.size {
     invariant at <= leaving_before(board, taken_from)
     invariant @steps.size <= old @steps.size + at - first
+    invariant @taken.size == old @taken.size + at - first
     invariant @taken.all_distinct(connection => connection)
     invariant every connection in @taken {
       (old @taken).has(connection) or any done in first..at { board[done].connection == connection }

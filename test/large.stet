@@ -151,8 +151,38 @@ fn try_busy_hub() {
   confirm(to_spoke.map(journey => journey.departs) == [count - 1], "the spoke's profile")
 }
 
+// A query about a short time would be hundreds of times slower if it read the rest of the
+// timetable.
+fn try_long_timetable() {
+  (stops, runs, queries) = (10, 200_000, 10_000)
+  Console.print("{queries} short queries of each kind, on a line with {runs} runs")
+  var connections = List<Connection<Int>>()
+  for run in 0..runs {
+    for from in 0..stops {
+      departs = run * 100 + from
+      connections.push(Connection { from, to: from + 1, departs, arrives: departs + 1 })
+    }
+  }
+
+  (network, limit) = build(change_times(stops + 1, _ => 0), connections)
+  start = Clock.monotonic()
+  for run in 0..runs by runs / queries {
+    (departs, arrives) = (run * 100, run * 100 + stops)
+    journey = network.earliest_arrival(0, stops, departs) else panic("there's a run then")
+    confirm(journey.departs == departs and journey.arrives == arrives, "the run's times")
+    confirm(network.latest_departure(0, stops, arrives) == journey, "the run's latest departure")
+    confirm(network.quickest(0, stops, departs, arrives) == journey, "the run's quickest journey")
+    confirm(network.profile(0, stops, departs, arrives) == [journey], "the run's profile")
+    confirm(network.reachable(0, departs, arrives).size == stops + 1, "the run's stops")
+    if Clock.monotonic() - start > limit { panic("that was too slow") }
+  }
+
+  Console.print("  all of them: {Clock.monotonic() - start}")
+}
+
 fn main() {
   try_city()
   try_instant_chain()
   try_busy_hub()
+  try_long_timetable()
 }
