@@ -35,14 +35,14 @@ demo/main.stet is a longer program that uses every query.
 | `profile(from, to, first, last)` | A journey for each worthwhile departure from `first` to `last`, in order. |
 | `reachable(from, ready, deadline)` | A Map from each node that can be reached, including `from`, to its earliest arrival. The deadline is optional. |
 
-- **A node** is a Text, an Int, or any other value that can be a Map's key. **A time** is any Int, in a unit of your choice. All bounds are inclusive.
+- **A node** is a Text, an Int, or any other value that can be a Map's key and doesn't borrow, as a Str does. **A time** is any Int, in a unit of your choice. All bounds are inclusive.
 - **A connection** goes one way, and may take no time. List them in any order.
 - **A change time** applies between any two connections, but not at a journey's start or end. You can wait at a node for as long as you like.
 - **A journey** has `departs`, `arrives`, `duration()` and `legs`. Each leg is a position in your list of connections, so you can look up your own data by it, such as the vessel. Of journeys with the same times, you get one with the fewest legs.
 - **A journey is worthwhile** unless another leaves no earlier and arrives sooner, or leaves later and arrives no later. That one may leave after the period.
 - **Failures.** `Network.new` fails with `InvalidNetwork` if a change time is negative, or a connection arrives before it departs or names a node with no change time. A query fails with `UnknownNode` if it names a node that isn't in the network.
 
-A search takes each connection at most once, and one search lists a whole profile. `earliest_arrival` and `profile` first make a few more to find out how far ahead to look, doubling that each time. With 10,000 stops and 2.9 million connections in a day, building took about 0.5 s, an earliest arrival 30 ms, and a whole day's profile 0.4 s (test/large.stet).
+A search takes each connection at most once, and one search lists a whole profile. `earliest_arrival` and `profile` first make more of them to find out how far ahead to look, doubling that each time, so up to about 20 for a million connections. With 10,000 stops and 2.9 million connections in a day, building took about 0.5 s, an earliest arrival 30 ms, and a whole day's profile 0.4 s (test/large.stet).
 
 ## What's proved
 These hold for every network and every time, up to the ends of Int's range. rules.stet defines a journey, the claims are on the queries in journeys.stet, and proved.stet has the laws that compare two queries.
