@@ -4,7 +4,7 @@
 
 pub module
 
-part network, rules, search, proofs/search, proofs/legs, proofs/work
+part network, runs, rules, search, proofs/search, proofs/legs, proofs/work
 
 // One use of a link, such as a sailing. It only goes one way, and it may take no time at all.
 pub data Connection<Node: Key + Copy + Owned> { from: Node, to: Node, departs: Int, arrives: Int }

@@ -7,10 +7,16 @@ pub type Network<Node: Key + Copy + Owned> {
   // Has every node. Inside the package, a node's position here is called its stop.
   pub readonly change_times: Map<Node, Int>,
   pub readonly connections: List<Connection<Node>>,
+  // The positions of each vehicle's connections, in order.
+  pub readonly runs: List<List<Int>> = [],
   // For each stop, what leaves it, in order of departure.
   boards: List<List<Departure>>,
   // When each connection leaves, in order. It only decides how far ahead a search looks first.
   departure_times: List<Int>,
+  // The connections of every run, one run after another. A position here is called a slot.
+  hops: List<Hop> = [],
+  // Each connection's slot, if it's in a run. It's empty in a network from `new`.
+  slots: List<Size?> = [],
 }
   claim every _, change_time in @change_times { change_time >= 0 }
   claim every connection in @connections { is_usable(connection, @change_times) }

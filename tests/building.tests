@@ -1,4 +1,4 @@
-import journeys { Connection, Network }
+import journeys { Connection, InvalidRun, Network }
 import ./ferries { sailing }
 
 fn two_ports(change_time: Int) -> Map<Text, Int> { Map.of_pairs([("a", 0), ("b", change_time)]) }
@@ -27,4 +27,50 @@ test "a connection that goes back in time is refused" {
 test "a connection from or to a node with no change time is refused" {
   stray = each(sailing("c", "a", 1, 2), sailing("a", "c", 1, 2))
   expect refusal(two_ports(0), [stray]) == "connection 0 names c, which has no change time"
+}
+
+// The ticket's case 7.
+fn with_runs(runs: List<List<Int>>) -> Network<Text> {
+  Network.with_runs(
+    Map.of_pairs([("A", 5), ("B", 5), ("C", 5)]),
+    [sailing("A", "B", 0, 10), sailing("B", "C", 11, 20), sailing("B", "C", 9, 18)],
+    runs,
+  )
+}
+
+fn run_refusal(runs: List<List<Int>>) -> Text? {
+  _ = with_runs(runs) catch e { return "{e}" }
+  none
+}
+
+test "a run may be empty or have one connection, and the network keeps its runs" {
+  expect with_runs([[], [0, 1], [2]]).runs == [[], [0, 1], [2]]
+}
+
+test "a run with a position that isn't in the list is refused" {
+  position = each(3, -1, Int.min_value(), Int.max_value())
+  expect run_refusal([[0, position]]) == "run 0 has connection {position}, which isn't in the list"
+}
+
+test "a position that appears twice is refused, in one run or in two" {
+  expect run_refusal([[0, 1], [1]]) == "run 1 has connection 1, which is already in a run"
+  expect with_runs([[], [0, 0]]) fails InvalidRun { run: 1, connection: 0, fault: :repeated }
+}
+
+test "a run that jumps to another node is refused" {
+  expect run_refusal([[2, 1]])
+    == "run 0 has connection 1, which doesn't leave from where the one before it arrives"
+}
+
+test "a run that leaves before it has arrived is refused" {
+  expect run_refusal([[0, 2]])
+    == "run 0 has connection 2, which leaves before the one before it arrives"
+}
+
+test "a network with runs is refused for what any other is" {
+  expect Network.with_runs(
+    two_ports(0),
+    [sailing("a", "b", 5, 4)],
+    [[9]],
+  ) fails :arrives_before_departure(0)
 }
