@@ -6,6 +6,8 @@ pub module
 
 part network, runs, rules, search, proofs/search, proofs/legs, proofs/work
 
+import ./slot_set { SlotSet }
+
 // One use of a link, such as a sailing. It only goes one way, and it may take no time at all.
 pub data Connection<Node: Key + Copy + Owned> { from: Node, to: Node, departs: Int, arrives: Int }
 
@@ -40,7 +42,7 @@ pub fn Network.earliest_arrival(self, from: Node, to: Node, ready: Int) -> Journ
     @is_worthwhile(from, to, journey) and journey.departs >= ready
   }
 
-  claim if succeeds and result is some(journey) { @has_fewest_legs(from, to, journey) }
+  claim if succeeds and result is some(journey) { @has_fewest_changes(from, to, journey) }
   claim if succeeds {
     every other: Journey {
       if @is_journey(from, to, other) and other.departs >= ready {
@@ -70,7 +72,7 @@ pub fn Network.latest_departure(self, from: Node, to: Node, deadline: Int) -> Jo
     @is_worthwhile(from, to, journey) and journey.arrives <= deadline
   }
 
-  claim if succeeds and result is some(journey) { @has_fewest_legs(from, to, journey) }
+  claim if succeeds and result is some(journey) { @has_fewest_changes(from, to, journey) }
   claim if succeeds {
     every other: Journey {
       if @is_journey(from, to, other) and other.arrives <= deadline {
@@ -105,7 +107,7 @@ pub fn Network.profile(self, from: Node, to: Node, first: Int, last: Int) -> Lis
   }
 
   claim if succeeds {
-    every journey in result { @has_fewest_legs(from, to, journey) }
+    every journey in result { @has_fewest_changes(from, to, journey) }
   }
 
   claim if succeeds and from == to { result.is_empty() }
@@ -147,7 +149,7 @@ pub fn Network.quickest(
     @is_journey(from, to, journey) and journey.departs >= ready and journey.arrives <= deadline
   }
 
-  claim if succeeds and result is some(journey) { @has_fewest_legs(from, to, journey) }
+  claim if succeeds and result is some(journey) { @has_fewest_changes(from, to, journey) }
   claim if succeeds {
     every other: Journey {
       if @is_journey(from, to, other) and other.departs >= ready and other.arrives <= deadline {

@@ -3,8 +3,15 @@
 
 part of journeys
 
-// Whether one connection can follow another: it leaves from where the first arrives, and not before
-// the change time there is up.
+// Whether one connection is the very next after another in a run.
+pub spec fn Network.stays_aboard(self, earlier: Int, later: Int) -> Bool {
+  any run in @runs {
+    any place in 1..run.size { run[place - 1] == earlier and run[place] == later }
+  }
+}
+
+// Whether one can change from a connection to another: it leaves from where the first arrives, and
+// not before the change time there is up.
 pub spec fn Network.can_change(self, earlier: Int, later: Int) -> Bool {
   inbound = @connections.get(earlier) else return false
   onward = @connections.get(later) else return false
@@ -22,7 +29,19 @@ pub spec fn Network.is_journey(self, from: Node, to: Node, journey: Journey) -> 
     and first.departs == journey.departs
     and last.to == to
     and last.arrives == journey.arrives
-    and every i in 1..legs.size { @can_change(legs[i - 1], legs[i]) }
+    and every i in 1..legs.size {
+      @stays_aboard(legs[i - 1], legs[i]) or @can_change(legs[i - 1], legs[i])
+    }
+}
+
+// How many of the steps from one leg to the next aren't made by staying aboard.
+pub spec fn Network.changes_in(self, legs: [Size]) -> Int {
+  decreases legs.size
+  claim 0 <= result <= max(legs.size - 1, 0)
+
+  last = legs.size - 1
+  if last <= 0 { return 0 }
+  @changes_in(legs[..last]) + if @stays_aboard(legs[last - 1], legs[last]) { 0 } else { 1 }
 }
 
 // Whether a journey is real, and no other leaves as late and arrives as early, apart from ties.
@@ -36,7 +55,18 @@ pub spec fn Network.is_worthwhile(self, from: Node, to: Node, journey: Journey) 
   }
 }
 
-// Whether no journey with the same times has fewer legs.
+// Whether no journey with the same times has fewer changes.
+pub spec fn Network.has_fewest_changes(self, from: Node, to: Node, journey: Journey) -> Bool {
+  every other: Journey {
+    if @is_journey(from, to, other)
+        and other.departs == journey.departs
+        and other.arrives == journey.arrives {
+      @changes_in(journey.legs) <= @changes_in(other.legs)
+    }
+  }
+}
+
+// Whether no journey with the same times has fewer legs. With no runs, that's the same thing.
 pub spec fn Network.has_fewest_legs(self, from: Node, to: Node, journey: Journey) -> Bool {
   every other: Journey {
     if @is_journey(from, to, other)

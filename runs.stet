@@ -62,3 +62,5 @@ fn Network.index_runs(self, runs: [List<Int>]) -> (List<Hop>, List<Size?>) fails
 
   (hops, slots)
 }
+
+fn Network.slot_of(self, connection: Size) -> Size? { try @slots.get(connection) }

@@ -1,6 +1,6 @@
-// The search behind every query. It spreads out from one stop, breadth first, and takes each
-// connection at most once. It doesn't visit them in order of time, so ties and connections that
-// take no time need no special care.
+// The search behind every query. It spreads out from one stop, breadth first and a ride at a time,
+// and takes each connection at most once. It doesn't visit them in order of time, so ties and
+// connections that take no time need no special care.
 //
 // A search can be resumed with an earlier start, since being ready sooner only adds choices. That's
 // how a whole profile costs no more than one pass over its connections.
@@ -23,13 +23,22 @@ type Search<Node: Key + Copy + Owned> {
   // For each stop, the time from which all that leaves it has been taken. These are i128s because
   // an arrival plus a change time may not fit in an Int.
   taken_from: List<i128>,
+  // The slots of the connections in runs that have been taken. So has the rest of each one's run.
+  ridden: SlotSet,
   // Each connection that's been taken, whether or not it led to a better arrival.
   taken: ProofOnly<List<Size>>,
 }
 
-// An arrival by one connection. `previous` is the step that led to it, or none for a first leg.
-// `legs` counts the connections from the origin.
-data Step { connection: Size, stop: Size, arrives: Int, previous: Size?, legs: ProofOnly<Int> }
+// An arrival by one ride, which began with `boarded` and ended with `connection`. `previous` is the
+// step that led to it, or none for a first ride. `legs` counts the connections from the origin.
+data Step {
+  boarded: Size,
+  connection: Size,
+  stop: Size,
+  arrives: Int,
+  previous: Size?,
+  legs: ProofOnly<Int>,
+}
 
 data Best { arrives: Int, step: Size }
 
@@ -49,6 +58,7 @@ fn Search.new(network: Network<Node>, origin: Size, deadline: Int) -> Search<Nod
     followed: 0,
     best: List<Best?>.filled(network.boards.size, none),
     taken_from: List.filled(network.boards.size, i128(deadline) + 1),
+    ridden: SlotSet.new(network.hops.size),
     taken: proof_only([]),
   }
 }
@@ -79,7 +89,7 @@ fn Search.next_journey(edit self, target: Size, limit: Int) -> Journey? {
   }
 
   claim if result is some(journey) {
-    @network.has_fewest_legs(
+    @network.has_fewest_changes(
       @network.change_times.key_at(@origin),
       @network.change_times.key_at(target),
       journey,
@@ -145,16 +155,18 @@ fn Search.legs_to(self, last: Size, start: ProofOnly<Size>) -> List<Size> {
       legs: result,
     })
 
-  var legs: List<Size> = [@steps[last].connection], at = last
-  while @steps[at].previous is some(previous) {
-    invariant legs[0] == @steps[last].connection and legs[legs.size - 1] == @steps[at].connection
-    invariant every i in 1..legs.size { @network.can_change(legs[i], legs[i - 1]) }
-    invariant legs.size + @steps[at].legs == @steps[last].legs + 1
-    invariant at >= start and legs.size <= last - at + 1
+  var legs = List<Size>(), at = last
+  loop {
     decreases at
 
-    legs.push(@steps[previous].connection)
-    at = previous
+    step = @steps[at]
+    legs.push(step.connection)
+    if @network.slot_of(step.boarded) is some(on)
+        and @network.slot_of(step.connection) is some(off) {
+      for slot in reverse on..off { legs.push(@network.hops[slot].connection) }
+    }
+
+    at = step.previous else break
   }
 
   legs.reverse()
@@ -257,14 +269,43 @@ fn Search.take_departures(edit self, stop: Size, ready: i128, previous: Size?) {
     Departure { connection, to, departs, arrives } = board[at]
     if departs >= taken_from { break }
     @taken = proof_only(@taken + [connection])
-    if arrives > @deadline or (@best[to] is some(best) and best.arrives <= arrives) { continue }
-    @best[to] = Best { arrives, step: @steps.size }
-    spec legs = if previous is some(before) { @steps[before].legs + 1 } else { 1 }
-    @steps.push(Step { connection, stop: to, arrives, previous, legs: proof_only(legs) })
+    if arrives > @deadline { continue }
+    if @network.slot_of(connection) is some(slot) {
+      @ride_from(slot, previous)
+    } else {
+      @arrive(connection, connection, to, arrives, previous)
+    }
   }
 
   @taken_from[stop] = ready
   proof only_one_stop_changes(@network.boards, old @taken_from, @taken_from, stop, @best.size)
+}
+
+// Gets on a run and stays aboard, as far as the deadline or the part that was taken before.
+fn Search.ride_from(edit self, first: Size, previous: Size?) {
+  if @ridden.has(first) { return }
+  boarded = @network.hops[first]
+  for slot in first..@network.hops.size {
+    hop = @network.hops[slot]
+    if hop.run != boarded.run or hop.arrives > @deadline or @ridden.has(slot) { break }
+    @ridden.add(slot)
+    @arrive(boarded.connection, hop.connection, hop.to, hop.arrives, previous)
+  }
+}
+
+// Ends a ride at a stop, if that's the earliest arrival there so far.
+fn Search.arrive(
+  edit self,
+  boarded: Size,
+  connection: Size,
+  stop: Size,
+  arrives: Int,
+  previous: Size?,
+) {
+  if @best[stop] is some(best) and best.arrives <= arrives { return }
+  @best[stop] = Best { arrives, step: @steps.size }
+  spec legs = if previous is some(before) { @steps[before].legs + 1 } else { 1 }
+  @steps.push(Step { boarded, connection, stop, arrives, previous, legs: proof_only(legs) })
 }
 
 // Returns the worthwhile journeys to another stop that fit between two times, in order. No two of
@@ -283,7 +324,7 @@ fn Network.worthwhile_journeys(
     @is_worthwhile(from, to, journey) and journey.departs >= ready and journey.arrives <= deadline
   }
 
-  claim every journey in result { @has_fewest_legs(from, to, journey) }
+  claim every journey in result { @has_fewest_changes(from, to, journey) }
   claim result.strictly_sorted((a, b) => a.departs < b.departs)
   claim every other: Journey {
     if @is_journey(from, to, other) and other.departs >= ready and other.arrives <= deadline {

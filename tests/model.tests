@@ -6,7 +6,12 @@ import random
 const node_count = 4
 
 // `times` are the times that connections and queries use, in order.
-pub data World { change_times: Map<Int, Int>, connections: List<Connection<Int>>, times: List<Int> }
+pub data World {
+  change_times: Map<Int, Int>,
+  connections: List<Connection<Int>>,
+  times: List<Int>,
+  runs: List<List<Int>> = [],
+}
 
 // Few times are used, so that ties, cycles and connections that take no time are common. One world
 // in four is at the very ends of Int's range.
@@ -36,7 +41,39 @@ pub fn make_world(seed: u64) -> World {
   world
 }
 
-data Trip { to: Int, departs: Int, arrives: Int, legs: List<Size> }
+// A world like those above, but most of whose connections carry on from an earlier one in its run.
+// They're listed in no order.
+pub fn make_world_with_runs(seed: u64) -> World {
+  var world = make_world(seed), rng = random.new(seed +% 1)
+  var positions = List.filled_by(world.connections.size, at => Int(at))
+  rng.shuffle(edit positions)
+  for position in positions {
+    while world.runs.is_empty() or rng.below(4) == 0 { world.runs.push([]) }
+    edit run = world.runs[world.runs.size - 1]
+    if run.last() is some(last) {
+      before = world.connections[last]
+      later = world.times.filter(time => time >= before.arrives)
+      start = min(rng.below(2), later.size - 1)
+      world.connections[position] = Connection {
+        from: before.to,
+        to: rng.below(node_count),
+        departs: later[start],
+        arrives: later[min(start + rng.below(2), later.size - 1)],
+      }
+    }
+
+    run.push(position)
+  }
+
+  world.runs.retain(_ => rng.below(6) > 0)
+  world
+}
+
+data Trip { to: Int, departs: Int, arrives: Int, legs: List<Size>, changes: Int = 0 }
+
+fn World.is_very_next(self, earlier: Int, later: Int) -> Bool {
+  @runs.any(run => run.find(earlier) is some(place) and run.get(place + 1) == later)
+}
 
 // Lists every way to leave a node that uses no connection twice.
 fn World.trips_from(self, from: Int) -> List<Trip> {
@@ -52,8 +89,15 @@ fn World.trips_from(self, from: Int) -> List<Trip> {
     done += 1
     for leg, next in @connections {
       if next.from != trip.to or trip.legs.has(leg) { continue }
-      if next.departs < i128(trip.arrives) + @change_times[trip.to] { continue }
-      trips.push(Trip { ..trip, to: next.to, arrives: next.arrives, legs: trip.legs + [leg] })
+      is_change = not @is_very_next(trip.legs[trip.legs.size - 1], leg)
+      if is_change and next.departs < i128(trip.arrives) + @change_times[trip.to] { continue }
+      trips.push(Trip {
+        to: next.to,
+        departs: trip.departs,
+        arrives: next.arrives,
+        legs: trip.legs + [leg],
+        changes: trip.changes + if is_change { 1 } else { 0 },
+      })
     }
   }
 
@@ -67,23 +111,29 @@ fn World.trips_between(self, from: Int, to: Int) -> List<Trip> {
   trips + @times.map(time => Trip { to, departs: time, arrives: time, legs: [] })
 }
 
-// Checks that an answer is one of the trips, has the expected times, and has no more legs than any
-// other trip with those times.
+// Checks that an answer is one of the trips, has the expected times, and has no more changes than
+// any other trip with those times.
 fn expect_answer(answer: Journey?, expected: Trip?, trips: [Trip]) {
   expect (answer is none) == (expected is none)
   journey = answer else return
   best = expected else return
   expect (journey.departs, journey.arrives) == (best.departs, best.arrives)
   ties = trips.filter(trip => trip.departs == best.departs and trip.arrives == best.arrives)
-  expect ties.any(trip => trip.legs == journey.legs)
-  expect ties.all(trip => trip.legs.size >= journey.legs.size)
+  same = ties.first_where(trip => trip.legs == journey.legs)
+  expect same is some(taken) and ties.all(trip => trip.changes >= taken.changes)
 }
 
-// Runs a check for each origin in several worlds.
+// Runs a check for each origin in several worlds, with and without runs.
 fn in_worlds<E>(seed: u64, check: fn(World, Network<Int>, Int) fails E) {
   for offset in 0..4 {
     world = make_world(seed +% u64(offset) *% 1_000_003)
     network = Network.new(world.change_times, world.connections)
+    for from in 0..node_count { check(world, network, from) }
+  }
+
+  for offset in 0..4 {
+    world = make_world_with_runs(seed +% u64(offset) *% 1_000_003)
+    network = Network.with_runs(world.change_times, world.connections, world.runs)
     for from in 0..node_count { check(world, network, from) }
   }
 }
