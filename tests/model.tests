@@ -225,3 +225,21 @@ test "quickest agrees with the model" (seed: u64) {
     }
   })
 }
+
+test "rides and changes agree with the model, for every trip" (seed: u64) {
+  in_worlds(seed, (world, network, from) => {
+    for trip in world.trips_from(from) {
+      journey = Journey { departs: trip.departs, arrives: trip.arrives, legs: trip.legs }
+      rides = network.rides(journey)
+      expect network.changes(journey) == trip.changes and rides.size == trip.changes + 1
+      expect rides.flat_map(ride => ride.legs) == trip.legs
+      for ride in rides {
+        first = world.connections[ride.legs[0]]
+        last = world.connections[ride.legs[ride.legs.size - 1]]
+        expect (ride.from, ride.departs) == (first.from, first.departs)
+        expect (ride.to, ride.arrives) == (last.to, last.arrives)
+        for at in 1..ride.legs.size { expect world.is_very_next(ride.legs[at - 1], ride.legs[at]) }
+      }
+    }
+  })
+}

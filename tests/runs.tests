@@ -1,5 +1,5 @@
 // Examples of staying aboard, worked out by hand.
-import journeys { Connection, Journey, Network }
+import journeys { Connection, Journey, Network, UnknownLeg }
 import ./ferries { sailing }
 
 // Every change time is 5.
@@ -7,6 +7,18 @@ fn change_times() -> Map<Text, Int> { Map.of(["A", "B", "C", "D", "E"], node => 
 
 fn arrivals(network: Network<Text>, from: Text) -> Text {
   network.reachable(from, 0).map((node, arrives) => "{node} {arrives}").join(", ")
+}
+
+// Describes the rides of the earliest arrival, for something that's ready at 0.
+fn rides(network: Network<Text>, from: Text, to: Text) -> List<Text> {
+  journey = network.earliest_arrival(from, to, 0) else return []
+  network.rides(journey).map(ride => {
+    "{ride.from} {ride.departs} to {ride.to} {ride.arrives} by {ride.legs}"
+  })
+}
+
+fn changes(network: Network<Text>, from: Text, to: Text) -> Size? {
+  network.changes(try network.earliest_arrival(from, to, 0))
 }
 
 fn tight_change() -> List<Connection<Text>> {
@@ -18,11 +30,19 @@ test "staying aboard needs no change time, however long that is" {
   times["B"] = each(5, Int.max_value())
   network = Network.with_runs(times, tight_change(), [[0, 1]])
   expect network.earliest_arrival("A", "C", 0) == Journey { departs: 0, arrives: 20, legs: [0, 1] }
+  expect changes(network, "A", "C") == 0
+  expect rides(network, "A", "C") == ["A 0 to C 20 by [0, 1]"]
 }
 
 test "with no run, the same step is a change" {
-  network = Network.with_runs(change_times(), tight_change(), [])
+  network = each(
+    Network.new(change_times(), tight_change()),
+    Network.with_runs(change_times(), tight_change(), []),
+  )
+
   expect network.earliest_arrival("A", "C", 0) == Journey { departs: 0, arrives: 39, legs: [0, 2] }
+  expect changes(network, "A", "C") == 1
+  expect rides(network, "A", "C") == ["A 0 to B 10 by [0]", "B 30 to C 39 by [2]"]
 }
 
 fn overtaken_bus() -> Network<Text> {
@@ -43,6 +63,8 @@ test "one can stay aboard through a node that something else gets to sooner" {
   network = overtaken_bus()
   expect arrivals(network, "A") == "A 0, B 8, C 20, D 35"
   expect network.earliest_arrival("A", "D", 0)?.legs == [1, 2, 4]
+  expect changes(network, "A", "D") == 1
+  expect rides(network, "A", "D") == ["A 0 to C 20 by [1, 2]", "C 25 to D 35 by [4]"]
   expect network.latest_departure("A", "C", 20)?.departs == 0
   expect network.earliest_arrival("A", "C", 1) is none
 }
@@ -91,6 +113,8 @@ test "going back to the start of a run is a change" {
   expect arrivals(instant_loop(5), "C") == "A 7, C 0"
   expect arrivals(instant_loop(0), "C") == "A 7, B 7, C 0"
   expect instant_loop(0).earliest_arrival("C", "B", 0)?.legs == [2, 0]
+  expect changes(instant_loop(0), "C", "B") == 1
+  expect rides(instant_loop(0), "C", "B") == ["C 7 to A 7 by [2]", "A 7 to B 7 by [0]"]
 }
 
 test "skipping part of a run is a change" {
@@ -103,4 +127,17 @@ test "skipping part of a run is a change" {
 
   network = Network.with_runs(change_times(), connections, [[0, 1, 2, 3]])
   expect network.earliest_arrival("A", "D", 0)?.legs == [0, 1, 2, 3]
+}
+
+test "a journey with no legs has no rides and no changes" {
+  stay = Journey { departs: 3, arrives: 3, legs: [] }
+  expect overtaken_bus().rides(stay).is_empty()
+  expect overtaken_bus().changes(stay) == 0
+}
+
+test "a journey with a leg that isn't in the network has no rides to list" {
+  stray = Journey { departs: 0, arrives: 9, legs: [1, 5] }
+  expect overtaken_bus().rides(stray) fails UnknownLeg { leg: 5 }
+  expect overtaken_bus().changes(stray) fails UnknownLeg { leg: 5 }
+  expect "{UnknownLeg { leg: 5 }}" == "connection 5 isn't in the network"
 }
