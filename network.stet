@@ -17,6 +17,9 @@ pub type Network<Node: Key + Copy + Owned> {
   hops: List<Hop> = [],
   // Each connection's slot, if it's in a run. It's empty in a network from `new`.
   slots: List<Size?> = [],
+  // Whether each connection has these marks. They're empty in a network from `new`.
+  no_boarding: List<Bool> = [],
+  no_getting_off: List<Bool> = [],
 }
   claim every _, change_time in @change_times { change_time >= 0 }
   claim every connection in @connections { is_usable(connection, @change_times) }

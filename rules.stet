@@ -1,5 +1,5 @@
-// What the claims mean by a journey. These definitions only read what the caller listed, and none
-// of them is compiled.
+// What the claims mean by a journey. These definitions only read what the caller listed and marked,
+// and none of them is compiled.
 
 part of journeys
 
@@ -10,13 +10,16 @@ pub spec fn Network.stays_aboard(self, earlier: Int, later: Int) -> Bool {
   }
 }
 
-// Whether one can change from a connection to another: it leaves from where the first arrives, and
-// not before the change time there is up.
+// Whether one can change from a connection to another: it leaves from where the first arrives, not
+// before the change time there is up, and neither has a mark against it.
 pub spec fn Network.can_change(self, earlier: Int, later: Int) -> Bool {
   inbound = @connections.get(earlier) else return false
   onward = @connections.get(later) else return false
   change_time = @change_times.get(inbound.to) else return false
-  onward.from == inbound.to and onward.departs >= inbound.arrives + change_time
+  onward.from == inbound.to
+    and onward.departs >= inbound.arrives + change_time
+    and @can_get_off(earlier)
+    and @can_board(later)
 }
 
 // Whether a journey really goes from one node to another, at the times that it says.
@@ -29,6 +32,8 @@ pub spec fn Network.is_journey(self, from: Node, to: Node, journey: Journey) -> 
     and first.departs == journey.departs
     and last.to == to
     and last.arrives == journey.arrives
+    and @can_board(legs[0])
+    and @can_get_off(legs[legs.size - 1])
     and every i in 1..legs.size {
       @stays_aboard(legs[i - 1], legs[i]) or @can_change(legs[i - 1], legs[i])
     }

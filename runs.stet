@@ -1,4 +1,4 @@
-// Checks the runs that vehicles make, and indexes them so that a search can stay aboard.
+// Checks the runs that vehicles make and the marks on their calls, and indexes them for searching.
 
 part of journeys
 
@@ -24,16 +24,54 @@ InvalidRun is Shown {
   }
 }
 
+// A connection was marked "no boarding" or "no getting off" by a position that isn't in the list.
+pub data InvalidMark { connection: Int }
+
+InvalidMark is Shown {
+  fn text(self) -> Text { "connection {@connection} is marked, but isn't in the list" }
+}
+
 // Builds a network as `new` does, in which one can stay aboard from a connection to the next in its
-// run. A run is the connections that one vehicle makes, in order, by their positions.
+// run. A run is the connections that one vehicle makes, in order, by their positions. The last two
+// lists have the positions of the connections that can't be boarded where they leave, and of those
+// that can't be left where they arrive.
 pub fn Network.with_runs(
   take change_times: Map<Node, Int>,
   take connections: List<Connection<Node>>,
   take runs: List<List<Int>>,
-) -> Network<Node> fails InvalidNetwork<Node> | InvalidRun {
+  no_boarding: [Int] = [],
+  no_getting_off: [Int] = [],
+) -> Network<Node> fails InvalidNetwork<Node> | InvalidRun | InvalidMark {
   network = Network.new(change_times, connections)
   (hops, slots) = network.index_runs(runs)
-  Network { ..network, runs, hops, slots }
+  count = network.connections.size
+  Network {
+    ..network,
+    runs,
+    hops,
+    slots,
+    no_boarding: flags_for(no_boarding, count),
+    no_getting_off: flags_for(no_getting_off, count),
+  }
+}
+
+// Returns false for a connection that's marked "no boarding".
+pub fn Network.can_board(self, connection: Int) -> Bool { @no_boarding.get(connection) != true }
+
+// Returns false for a connection that's marked "no getting off".
+pub fn Network.can_get_off(self, connection: Int) -> Bool {
+  @no_getting_off.get(connection) != true
+}
+
+// Returns whether each of `count` connections is among those that are marked.
+fn flags_for(marked: [Int], count: Size) -> List<Bool> fails InvalidMark {
+  var flags = List.filled(count, false)
+  for connection in marked {
+    if not (0 <= connection < count) { fail InvalidMark { connection } }
+    flags[connection] = true
+  }
+
+  flags
 }
 
 // Returns the hops and the slots for some runs of this network's connections.

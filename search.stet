@@ -269,7 +269,7 @@ fn Search.take_departures(edit self, stop: Size, ready: i128, previous: Size?) {
     Departure { connection, to, departs, arrives } = board[at]
     if departs >= taken_from { break }
     @taken = proof_only(@taken + [connection])
-    if arrives > @deadline { continue }
+    if arrives > @deadline or not @network.can_board(connection) { continue }
     if @network.slot_of(connection) is some(slot) {
       @ride_from(slot, previous)
     } else {
@@ -293,7 +293,7 @@ fn Search.ride_from(edit self, first: Size, previous: Size?) {
   }
 }
 
-// Ends a ride at a stop, if that's the earliest arrival there so far.
+// Ends a ride at a stop, if that's allowed and is the earliest arrival there so far.
 fn Search.arrive(
   edit self,
   boarded: Size,
@@ -303,6 +303,7 @@ fn Search.arrive(
   previous: Size?,
 ) {
   if @best[stop] is some(best) and best.arrives <= arrives { return }
+  if not @network.can_get_off(connection) { return }
   @best[stop] = Best { arrives, step: @steps.size }
   spec legs = if previous is some(before) { @steps[before].legs + 1 } else { 1 }
   @steps.push(Step { boarded, connection, stop, arrives, previous, legs: proof_only(legs) })

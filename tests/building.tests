@@ -1,4 +1,4 @@
-import journeys { Connection, InvalidRun, Network }
+import journeys { Connection, InvalidMark, InvalidRun, Network }
 import ./ferries { sailing }
 
 fn two_ports(change_time: Int) -> Map<Text, Int> { Map.of_pairs([("a", 0), ("b", change_time)]) }
@@ -73,4 +73,16 @@ test "a network with runs is refused for what any other is" {
     [sailing("a", "b", 5, 4)],
     [[9]],
   ) fails :arrives_before_departure(0)
+}
+
+test "a mark on a position that isn't in the list is refused" {
+  (connection, one) = (each(-1, 1), sailing("a", "b", 1, 2))
+  expect Network.with_runs(two_ports(0), [one], [], no_boarding: [
+    0,
+    connection,
+  ]) fails InvalidMark { connection }
+  expect Network.with_runs(two_ports(0), [one], [], no_getting_off: [
+    connection,
+  ]) fails InvalidMark { connection }
+  expect "{InvalidMark { connection: 7 }}" == "connection 7 is marked, but isn't in the list"
 }

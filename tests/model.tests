@@ -11,6 +11,8 @@ pub data World {
   connections: List<Connection<Int>>,
   times: List<Int>,
   runs: List<List<Int>> = [],
+  no_boarding: List<Int> = [],
+  no_getting_off: List<Int> = [],
 }
 
 // Few times are used, so that ties, cycles and connections that take no time are common. One world
@@ -42,7 +44,7 @@ pub fn make_world(seed: u64) -> World {
 }
 
 // A world like those above, but most of whose connections carry on from an earlier one in its run.
-// They're listed in no order.
+// They're listed in no order. In two worlds out of three, some of them are marked.
 pub fn make_world_with_runs(seed: u64) -> World {
   var world = make_world(seed), rng = random.new(seed +% 1)
   var positions = List.filled_by(world.connections.size, at => Int(at))
@@ -66,10 +68,19 @@ pub fn make_world_with_runs(seed: u64) -> World {
   }
 
   world.runs.retain(_ => rng.below(6) > 0)
+  sixths = rng.below(3)
+  world.no_boarding = positions.filter(_ => rng.below(6) < sixths)
+  world.no_getting_off = positions.filter(_ => rng.below(6) < sixths)
   world
 }
 
+fn World.network(self) -> Network<Int> {
+  Network.with_runs(@change_times, @connections, @runs, @no_boarding, @no_getting_off)
+}
+
 data Trip { to: Int, departs: Int, arrives: Int, legs: List<Size>, changes: Int = 0 }
+
+fn Trip.last_leg(self) -> Size { @legs[@legs.size - 1] }
 
 fn World.is_very_next(self, earlier: Int, later: Int) -> Bool {
   @runs.any(run => run.find(earlier) is some(place) and run.get(place + 1) == later)
@@ -79,7 +90,7 @@ fn World.is_very_next(self, earlier: Int, later: Int) -> Bool {
 fn World.trips_from(self, from: Int) -> List<Trip> {
   var trips = List<Trip>(), done = 0
   for leg, first in @connections {
-    if first.from == from {
+    if first.from == from and not @no_boarding.has(leg) {
       trips.push(Trip { to: first.to, departs: first.departs, arrives: first.arrives, legs: [leg] })
     }
   }
@@ -89,7 +100,8 @@ fn World.trips_from(self, from: Int) -> List<Trip> {
     done += 1
     for leg, next in @connections {
       if next.from != trip.to or trip.legs.has(leg) { continue }
-      is_change = not @is_very_next(trip.legs[trip.legs.size - 1], leg)
+      is_change = not @is_very_next(trip.last_leg(), leg)
+      if is_change and (@no_getting_off.has(trip.last_leg()) or @no_boarding.has(leg)) { continue }
       if is_change and next.departs < i128(trip.arrives) + @change_times[trip.to] { continue }
       trips.push(Trip {
         to: next.to,
@@ -101,7 +113,7 @@ fn World.trips_from(self, from: Int) -> List<Trip> {
     }
   }
 
-  trips
+  trips.filter(trip => not @no_getting_off.has(trip.last_leg()))
 }
 
 // Lists the trips between two nodes. To get from a node to itself, staying put is one of them.
@@ -133,7 +145,7 @@ fn in_worlds<E>(seed: u64, check: fn(World, Network<Int>, Int) fails E) {
 
   for offset in 0..4 {
     world = make_world_with_runs(seed +% u64(offset) *% 1_000_003)
-    network = Network.with_runs(world.change_times, world.connections, world.runs)
+    network = world.network()
     for from in 0..node_count { check(world, network, from) }
   }
 }
@@ -242,4 +254,21 @@ test "rides and changes agree with the model, for every trip" (seed: u64) {
       }
     }
   })
+}
+
+test "listing a run never makes an arrival later, or a node unreachable" (seed: u64) {
+  world = make_world_with_runs(seed)
+  network = world.network()
+  for run in 0..world.runs.size {
+    var without = copy world
+    _ = without.runs.remove(run)
+    for from in 0..node_count {
+      for ready in world.times {
+        reached = network.reachable(from, ready)
+        for node, arrives in without.network().reachable(from, ready) {
+          expect reached.get(node) is some(time) and time <= arrives
+        }
+      }
+    }
+  }
 }

@@ -89,6 +89,32 @@ test "of journeys with the same times, every query prefers fewer changes to fewe
   expect network.profile("A", "D", 0, 30) == [direct]
 }
 
+test "one can stay aboard where one can't get on or off" {
+  connections: List<Connection<Text>> = [
+    sailing("A", "B", 0, 10),
+    sailing("B", "C", 11, 20),
+    sailing("C", "D", 21, 30),
+    sailing("B", "E", 20, 25),
+  ]
+
+  network = Network.with_runs(
+    change_times(),
+    connections,
+    [[0, 1, 2]],
+    no_boarding: [2],
+    no_getting_off: [0],
+  )
+  expect arrivals(network, "A") == "A 0, C 20, D 30"
+  expect arrivals(network, "B") == "B 0, C 20, D 30, E 25"
+  expect arrivals(network, "C") == "C 0"
+}
+
+test "a connection that's in no run can be marked too" {
+  no_boarding = Network.with_runs(change_times(), tight_change(), [], no_boarding: [2])
+  no_getting_off = Network.with_runs(change_times(), tight_change(), [], no_getting_off: [2])
+  expect arrivals(each(no_boarding, no_getting_off), "A") == "A 0, B 10"
+}
+
 fn out_and_back() -> List<Connection<Text>> {
   [sailing("A", "B", 0, 5), sailing("B", "A", 5, 10), sailing("A", "C", 10, 20)]
 }
@@ -96,6 +122,13 @@ fn out_and_back() -> List<Connection<Text>> {
 test "a run that comes back to the origin is boarded the second time" {
   network = Network.with_runs(change_times(), out_and_back(), [[0, 1, 2]])
   expect network.profile("A", "C", 0, 60) == [Journey { departs: 10, arrives: 20, legs: [2] }]
+}
+
+test "if it can't be boarded the second time, the journey goes out and back" {
+  network = Network.with_runs(change_times(), out_and_back(), [[0, 1, 2]], no_boarding: [2])
+  long_way = Journey { departs: 0, arrives: 20, legs: [0, 1, 2] }
+  expect network.profile("A", "C", 0, 60) == [long_way]
+  expect network.quickest("A", "C", 0) == long_way and long_way.duration() == 20
 }
 
 fn instant_loop(change_time_at_a: Int) -> Network<Text> {
