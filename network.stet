@@ -17,7 +17,9 @@ pub type Network<Node: Key + Copy + Owned> {
   hops: List<Hop> = [],
   // Each connection's slot, if it's in a run. It's empty in a network from `new`.
   slots: List<Size?> = [],
-  // Whether each connection has these marks. They're empty in a network from `new`.
+  // The same for what's on each board, which saves a search from reading `slots` all over.
+  board_slots: List<List<Size?>> = [],
+  // Whether each connection has these marks. A list is empty if none has.
   no_boarding: List<Bool> = [],
   no_getting_off: List<Bool> = [],
 }

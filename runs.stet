@@ -44,12 +44,14 @@ pub fn Network.with_runs(
 ) -> Network<Node> fails InvalidNetwork<Node> | InvalidRun | InvalidMark {
   network = Network.new(change_times, connections)
   (hops, slots) = network.index_runs(runs)
+  board_slots = network.boards.map(board => board.map(departure => slots[departure.connection]))
   count = network.connections.size
   Network {
     ..network,
     runs,
     hops,
     slots,
+    board_slots,
     no_boarding: flags_for(no_boarding, count),
     no_getting_off: flags_for(no_getting_off, count),
   }
@@ -63,8 +65,10 @@ pub fn Network.can_get_off(self, connection: Int) -> Bool {
   @no_getting_off.get(connection) != true
 }
 
-// Returns whether each of `count` connections is among those that are marked.
+// Returns whether each of `count` connections is among those that are marked, or no flags if none
+// is.
 fn flags_for(marked: [Int], count: Size) -> List<Bool> fails InvalidMark {
+  if marked.is_empty() { return [] }
   var flags = List.filled(count, false)
   for connection in marked {
     if not (0 <= connection < count) { fail InvalidMark { connection } }
@@ -102,3 +106,7 @@ fn Network.index_runs(self, runs: [List<Int>]) -> (List<Hop>, List<Size?>) fails
 }
 
 fn Network.slot_of(self, connection: Size) -> Size? { try @slots.get(connection) }
+
+fn Network.slot_on_board(self, stop: Size, at: Size) -> Size? {
+  if @board_slots.is_empty() { none } else { @board_slots[stop][at] }
+}

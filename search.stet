@@ -23,6 +23,8 @@ type Search<Node: Key + Copy + Owned> {
   // For each stop, the time from which all that leaves it has been taken. These are i128s because
   // an arrival plus a change time may not fit in an Int.
   taken_from: List<i128>,
+  // Where that time falls on each stop's board, once anything has been taken there.
+  taken_at: List<Size?>,
   // The slots of the connections in runs that have been taken. So has the rest of each one's run.
   ridden: SlotSet,
   // Each connection that's been taken, whether or not it led to a better arrival.
@@ -58,6 +60,7 @@ fn Search.new(network: Network<Node>, origin: Size, deadline: Int) -> Search<Nod
     followed: 0,
     best: List<Best?>.filled(network.boards.size, none),
     taken_from: List.filled(network.boards.size, i128(deadline) + 1),
+    taken_at: List<Size?>.filled(network.boards.size, none),
     ridden: SlotSet.new(network.hops.size),
     taken: proof_only([]),
   }
@@ -247,7 +250,7 @@ fn Search.take_departures(edit self, stop: Size, ready: i128, previous: Size?) {
   if ready >= taken_from { return }
 
   board = @network.boards[stop][..]
-  first = board.partition_point(departure => departure.departs < ready)
+  first = first_leaving_from(board, ready, @taken_at[stop])
   proof earlier_ones_come_first(board, ready)
   proof earlier_ones_come_first(board, taken_from)
   prove first == leaving_before(board, ready)
@@ -270,7 +273,7 @@ fn Search.take_departures(edit self, stop: Size, ready: i128, previous: Size?) {
     if departs >= taken_from { break }
     @taken = proof_only(@taken + [connection])
     if arrives > @deadline or not @network.can_board(connection) { continue }
-    if @network.slot_of(connection) is some(slot) {
+    if @network.slot_on_board(stop, at) is some(slot) {
       @ride_from(slot, previous)
     } else {
       @arrive(connection, connection, to, arrives, previous)
@@ -278,7 +281,17 @@ fn Search.take_departures(edit self, stop: Size, ready: i128, previous: Size?) {
   }
 
   @taken_from[stop] = ready
+  @taken_at[stop] = first
   proof only_one_stop_changes(@network.boards, old @taken_from, @taken_from, stop, @best.size)
+}
+
+// Returns where a time falls on a board. `later` is where some later time does, if that's known.
+// Walking back from there only reads departures that are about to be taken, so it beats a new
+// search.
+fn first_leaving_from(board: [Departure], ready: i128, later: Size?) -> Size {
+  var first = later else return board.partition_point(departure => departure.departs < ready)
+  while first > 0 and board[first - 1].departs >= ready { first -= 1 }
+  first
 }
 
 // Gets on a run and stays aboard, as far as the deadline or the part that was taken before.

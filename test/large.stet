@@ -19,16 +19,25 @@ fn timed<T, E>(label: Str, limit: Duration, work: fn() -> T fails E) -> T fails 
   answer
 }
 
-// Returns a network, and how long a query on it may take.
+// Returns a network, and how long a query on it may take. That's set by building it with no runs,
+// and it's also the limit for building it with them.
 fn build(
   take changes: Map<Int, Int>,
   take connections: List<Connection<Int>>,
+  take runs: List<List<Int>> = [],
 ) -> (Network<Int>, Duration) {
   start = Clock.monotonic()
   network = Network.new(changes, connections)
   took = Clock.monotonic() - start
   Console.print("  build: {took}")
-  (network, took * builds_per_query)
+  limit = took * builds_per_query
+  if runs.is_empty() { return (network, limit) }
+
+  with_runs = Network.with_runs(network.change_times, network.connections, runs)
+  took_again = Clock.monotonic() - start - took
+  Console.print("  build with runs: {took_again}")
+  if took_again > limit { panic("that was too slow") }
+  (with_runs, limit)
 }
 
 fn confirm(holds: Bool, what: Str) {
@@ -62,13 +71,52 @@ fn city() -> List<Connection<Int>> {
   connections
 }
 
+// The same grid, with buses that each call at up to `length` stops along a row or a column. Returns
+// the connections, in order of departure, and the runs.
+fn bus_city(length: Int) -> (List<Connection<Int>>, List<List<Int>>) {
+  var rng = random.new(2), calls = List<(Connection<Int>, Size)>(), runs = List<List<Int>>()
+  for line in 0..side {
+    for (start, stride) in [
+      (line * side, 1),
+      (line * side + side - 1, -1),
+      (line, side),
+      (line + side * (side - 1), -side),
+    ] {
+      for first in 0..side - 1 by length {
+        var leaves = rng.below(600)
+        while leaves < day {
+          var departs = leaves
+          for at in first..min(first + length, side - 1) {
+            (from, arrives) = (start + at * stride, departs + rng.between(30, 300))
+            calls.push((Connection { from, to: from + stride, departs, arrives }, runs.size))
+            departs = arrives + rng.below(20)
+          }
+
+          runs.push([])
+          leaves += rng.between(600, 1800)
+        }
+      }
+    }
+  }
+
+  calls.sort_by_int(((connection, _)) => connection.departs)
+  for position, (_, run) in calls { runs[run].push(position) }
+  (calls.map(((connection, _)) => connection), runs)
+}
+
 // The plain way to find earliest arrivals. It needs connections in order, which all take some time.
-fn scan(network: Network<Int>, from: Int, ready: Int) -> Map<Int, Int> {
+// `run_of` has each one's run.
+fn scan(network: Network<Int>, run_of: [Size?], from: Int, ready: Int) -> Map<Int, Int> {
   var arrivals = Map.of_pairs([(from, ready)])
-  for connection in network.connections {
-    arrived = arrivals.get(connection.from) else continue
-    change_time = if connection.from == from { 0 } else { network.change_times[connection.from] }
-    if arrived + change_time > connection.departs { continue }
+  var is_aboard = List.filled(network.runs.size, false)
+  for position, connection in network.connections {
+    if not (run_of[position] is some(run) and is_aboard[run]) {
+      arrived = arrivals.get(connection.from) else continue
+      change_time = if connection.from == from { 0 } else { network.change_times[connection.from] }
+      if arrived + change_time > connection.departs { continue }
+      if run_of[position] is some(boarded) { is_aboard[boarded] = true }
+    }
+
     if connection.arrives < (arrivals.get(connection.to) else Int.max_value()) {
       arrivals[connection.to] = connection.arrives
     }
@@ -81,14 +129,20 @@ fn change_times(count: Size, time_at: fn(Int) -> Int) -> Map<Int, Int> {
   Map.of_pairs(List.filled_by(count, node => (Int(node), time_at(node))))
 }
 
-fn try_city() {
-  connections = city()
-  Console.print("A city of {side * side} stops and {connections.size} connections")
+fn try_city(take connections: List<Connection<Int>>, take runs: List<List<Int>>) {
+  Console.print(
+    "A city of {side * side} stops, {connections.size} connections and {runs.size} runs"
+  )
   changes = change_times(side * side, stop => stop % 4 * 40)
-  (network, limit) = build(changes, connections)
+  var run_of = List<Size?>.filled(connections.size, none)
+  for run, positions in runs {
+    for position in positions { run_of[position] = run }
+  }
+
+  (network, limit) = build(changes, connections, runs)
 
   (from, to, ready) = (30 * side + 30, 50 * side + 50, day / 4)
-  plain = timed("plain scan", limit, () => scan(network, from, ready))
+  plain = timed("plain scan", limit, () => scan(network, run_of, from, ready))
   confirm(timed("reachable", limit, () => network.reachable(from, ready)) == plain, "reachable")
 
   early = timed("earliest_arrival", limit, () => network.earliest_arrival(from, to, ready))
@@ -96,16 +150,17 @@ fn try_city() {
   late = timed("latest_departure", limit, () => network.latest_departure(from, to, plain[to]))
   confirm(late == early, "latest_departure")
 
-  profile = timed("profile", limit, () => network.profile(from, to, 0, day))
+  // A bus that sets out late in the day still calls at its stops after the day's end.
+  profile = timed("profile", limit, () => network.profile(from, to, 0, 2 * day))
   confirm(profile.size > 5, "the profile's size")
   var since = 0
   for journey in profile {
-    confirm(scan(network, from, since).get(to) == journey.arrives, "a gap in the profile")
-    confirm(scan(network, from, journey.departs).get(to) == journey.arrives, "profile")
+    confirm(scan(network, run_of, from, since).get(to) == journey.arrives, "a gap in the profile")
+    confirm(scan(network, run_of, from, journey.departs).get(to) == journey.arrives, "profile")
     since = journey.departs + 1
   }
 
-  confirm(not scan(network, from, since).has(to), "the profile's end")
+  confirm(not scan(network, run_of, from, since).has(to), "the profile's end")
   quickest = timed("quickest", limit, () => network.quickest(from, to, 0))
   confirm(quickest?.duration() == profile.map(journey => journey.duration()).min(), "quickest")
 }
@@ -151,11 +206,62 @@ fn try_busy_hub() {
   confirm(to_spoke.map(journey => journey.departs) == [count - 1], "the spoke's profile")
 }
 
+// The ticket's case 8. With no change time, the run can also be boarded again at every node, and a
+// search that then rode it to the end again would take hours.
+fn try_long_run(change_time: Int) {
+  count = 200_000
+  Console.print("One run of {count} connections, with a change time of {change_time}")
+  connections = List.filled_by(count, i => Connection<Int> {
+    from: i,
+    to: i + 1,
+    departs: 2 * i,
+    arrives: 2 * i + 1,
+  })
+
+  start = Clock.monotonic()
+  (network, limit) = build(change_times(count + 1, _ => change_time), connections, [
+    List.filled_by(count, i => Int(i)),
+  ])
+  found = timed("earliest_arrival", limit, () => network.earliest_arrival(0, count, 0))
+  journey = found else panic("the run goes there")
+  confirm(journey.arrives == 399_999 and journey.legs.size == count, "the run's journey")
+  rides = timed("rides", limit, () => network.rides(journey))
+  confirm(rides.size == 1 and rides[0].legs == journey.legs, "the run's one ride")
+  if Clock.monotonic() - start > 10s { panic("that was too slow") }
+}
+
+// Each earlier departure joins the run one node further back, so a profile that rode on to the end
+// each time would take hours.
+fn try_feeders() {
+  count = 200_000
+  Console.print("{count} departures that each join one run at a different node")
+  var connections = List.filled_by(count, i => Connection<Int> {
+    from: i,
+    to: i + 1,
+    departs: count + i,
+    arrives: count + i + 1,
+  })
+
+  origin = count + 1
+  for i in 0..count {
+    connections.push(Connection { from: origin, to: i, departs: i, arrives: i })
+  }
+
+  (network, limit) =
+    build(change_times(count + 2, _ => 5), connections, [List.filled_by(count, i => Int(i))])
+  profile = timed("profile", limit, () => network.profile(origin, count, 0, count))
+  confirm(profile.size == 1 and profile[0].legs == [2 * count - 1, count - 1], "the last feeder")
+}
+
 // A query about a short time would be hundreds of times slower if it read the rest of the
 // timetable.
-fn try_long_timetable() {
+fn try_long_timetable(are_runs_listed: Bool) {
   (stops, runs, queries) = (10, 200_000, 10_000)
   Console.print("{queries} short queries of each kind, on a line with {runs} runs")
+  listed = List.filled_by(
+    if are_runs_listed { runs } else { 0 },
+    run => List.filled_by(stops, at => run * stops + at),
+  )
   var connections = List<Connection<Int>>()
   for run in 0..runs {
     for from in 0..stops {
@@ -164,7 +270,7 @@ fn try_long_timetable() {
     }
   }
 
-  (network, limit) = build(change_times(stops + 1, _ => 0), connections)
+  (network, limit) = build(change_times(stops + 1, _ => 0), connections, listed)
   start = Clock.monotonic()
   for run in 0..runs by runs / queries {
     (departs, arrives) = (run * 100, run * 100 + stops)
@@ -181,8 +287,15 @@ fn try_long_timetable() {
 }
 
 fn main() {
-  try_city()
+  try_city(city(), [])
+  for length in [2, side] {
+    (connections, runs) = bus_city(length)
+    try_city(connections, runs)
+  }
+
   try_instant_chain()
   try_busy_hub()
-  try_long_timetable()
+  for change_time in [5, 0] { try_long_run(change_time) }
+  try_feeders()
+  for are_runs_listed in [false, true] { try_long_timetable(are_runs_listed) }
 }
