@@ -25,6 +25,34 @@ fn main() {
 Oban at 510, Mull at 560
 Mull at 600, Iona at 640
 ```
+To stay aboard without the change time, list each vehicle's run:
+
+```stet
+import scope/journeys { Connection, Network }
+
+fn main() {
+  change_times = Map<Text, Int>.of_pairs([("Oban", 20), ("Mull", 15), ("Coll", 10), ("Tiree", 10)])
+  sailings: List<Connection<Text>> = [
+    Connection { from: "Oban", to: "Mull", departs: 510, arrives: 560 },
+    Connection { from: "Mull", to: "Coll", departs: 565, arrives: 680 },
+    Connection { from: "Coll", to: "Tiree", departs: 700, arrives: 755 },
+  ]
+
+  // One ferry makes sailings 0 and 1, and only picks up at Mull.
+  network = Network.with_runs(change_times, sailings, [[0, 1]], no_getting_off: [0])
+
+  journey = network.earliest_arrival("Oban", "Tiree", 480) else return Console.print("No way")
+  Console.print("Changes: {network.changes(journey)}")
+  for ride in network.rides(journey) {
+    Console.print("{ride.from} at {ride.departs}, {ride.to} at {ride.arrives}, by {ride.legs}")
+  }
+}
+```
+```text
+Changes: 1
+Oban at 510, Coll at 680, by [0, 1]
+Coll at 700, Tiree at 755, by [2]
+```
 demo/main.stet is a longer program that uses every query.
 
 | Query | What it returns |
@@ -34,13 +62,17 @@ demo/main.stet is a longer program that uses every query.
 | `quickest(from, to, ready, deadline)` | The journey between those times that takes the least time, or none. Of those, one that leaves first. The deadline is optional. |
 | `profile(from, to, first, last)` | A journey for each worthwhile departure from `first` to `last`, in order. |
 | `reachable(from, ready, deadline)` | A Map from each node that can be reached, including `from`, to its earliest arrival. The deadline is optional. |
+| `rides(journey)` | The journey's rides, in order. Each has `from`, `departs`, `to`, `arrives` and `legs`, from getting on to getting off. |
+| `changes(journey)` | How many changes the journey makes. |
 
 - **A node** is a Text, an Int, or any other value that can be a Map's key and doesn't borrow, as a Str does. **A time** is any Int, in a unit of your choice. All bounds are inclusive.
 - **A connection** goes one way, and may take no time. List them in any order.
-- **A change time** applies between any two connections, but not at a journey's start or end. You can wait at a node for as long as you like.
-- **A journey** has `departs`, `arrives`, `duration()` and `legs`. Each leg is a position in your list of connections, so you can look up your own data by it, such as the vessel. Of journeys with the same times, you get one with the fewest legs.
+- **A run** is the connections that one vehicle makes, in order, by their positions in your list. It may be empty, and a connection that's in no run is a run by itself. Going to the very next connection in a run is staying aboard. Any other step is a change, even within one run.
+- **Marks.** `with_runs` also takes `no_boarding` and `no_getting_off`, which are optional lists of positions. A journey can't begin with or change onto one of the first, and can't end with or change from one of the second. You can stay aboard through either. `can_board(position)` and `can_get_off(position)` read them back.
+- **A change time** applies to each change, but not at a journey's start or end. You can wait at a node for as long as you like.
+- **A journey** has `departs`, `arrives`, `duration()` and `legs`. Each leg is a position in your list of connections, so you can look up your own data by it, such as the vessel. Of journeys with the same times, you get one with the fewest changes.
 - **A journey is worthwhile** unless another leaves no earlier and arrives sooner, or leaves later and arrives no later. That one may leave after the period.
-- **Failures.** `Network.new` fails with `InvalidNetwork` if a change time is negative, or a connection arrives before it departs or names a node with no change time. A query fails with `UnknownNode` if it names a node that isn't in the network.
+- **Failures.** `Network.new` fails with `InvalidNetwork` if a change time is negative, or a connection arrives before it departs or names a node with no change time. So does `Network.with_runs`. That also fails with `InvalidRun`, which names the run and the connection, if a position isn't in your list or appears twice, or a connection doesn't leave from where the one before it arrives, or leaves before it arrives. It fails with `InvalidMark` if a mark's position isn't in your list. A query fails with `UnknownNode` if it names a node that isn't in the network, and `rides` and `changes` fail with `UnknownLeg` if a leg isn't.
 
 A search takes each connection at most once, and one search lists a whole profile. `earliest_arrival` and `profile` first make more of them to find out how far ahead to look, doubling that each time, so up to about 20 for a million connections. With 10,000 stops and 2.9 million connections in a day, building took about 0.5 s, an earliest arrival 30 ms, and a whole day's profile 0.4 s (test/large.stet).
 

@@ -19,6 +19,19 @@ fn ferries() -> Network<Text> {
   ])
 }
 
+// One bus makes the first three connections, and only picks up at Lochdon. The last is a ferry.
+fn buses() -> Network<Text> {
+  stops = ["Craignure", "Lochdon", "Bunessan", "Fionnphort", "Iona"]
+  connections: List<Connection<Text>> = [
+    Connection { from: "Craignure", to: "Lochdon", departs: at(8, 0), arrives: at(8, 5) },
+    Connection { from: "Lochdon", to: "Bunessan", departs: at(8, 6), arrives: at(8, 55) },
+    Connection { from: "Bunessan", to: "Fionnphort", departs: at(8, 56), arrives: at(9, 10) },
+    Connection { from: "Fionnphort", to: "Iona", departs: at(9, 20), arrives: at(9, 30) },
+  ]
+
+  Network.with_runs(Map.of(stops, stop => (stop, 5)), connections, [[0, 1, 2]], no_getting_off: [0])
+}
+
 fn print_journey(network: Network<Text>, found: Journey?) {
   journey = found else return Console.print("  There's no way.")
   legs = journey.legs.map(leg => {
@@ -27,6 +40,19 @@ fn print_journey(network: Network<Text>, found: Journey?) {
   })
 
   Console.print("  {legs.join(", then ")} ({journey.duration()} min)")
+}
+
+fn print_rides(network: Network<Text>, from: Text, to: Text) {
+  journey =
+    network.earliest_arrival(from, to, at(0, 0)) else return Console.print("There's no way.")
+  Console.print(
+    "From {from} to {to}, with {network.changes(journey).with_noun("change", "changes")}:"
+  )
+  for ride in network.rides(journey) {
+    Console.print(
+      "  On at {ride.from} {clock(ride.departs)}, off at {ride.to} {clock(ride.arrives)}"
+    )
+  }
 }
 
 fn main() {
@@ -52,4 +78,6 @@ fn main() {
   for port, arrives in network.reachable("Oban", at(7, 30)) {
     Console.print("  {port} at {clock(arrives)}")
   }
+
+  print_rides(buses(), "Craignure", "Iona")
 }

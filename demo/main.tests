@@ -19,5 +19,8 @@ test "the demo plans the morning" {
     "  Oban at 07:30",
     "  Mull at 09:20",
     "  Iona at 10:40",
+    "From Craignure to Iona, with 1 change:",
+    "  On at Craignure 08:00, off at Fionnphort 09:10",
+    "  On at Fionnphort 09:20, off at Iona 09:30",
   ]
 }

@@ -7,18 +7,26 @@ package=$PWD
 work=$(mktemp -d)
 trap 'rm -rf "$work"' EXIT
 
-# Prints README.md's code block in a language.
-readme_block() { sed -n "/^\`\`\`$1\$/,/^\`\`\`\$/p" "$package/README.md" | sed '1d;$d'; }
+# Prints one of README.md's code blocks in a language, counting from 1.
+readme_block() {
+  awk -v opening="\`\`\`$1" -v wanted="$2" '
+    $0 == "```" { inside = 0 }
+    inside { print }
+    $0 == opening && ++seen == wanted { inside = 1 }
+  ' "$package/README.md"
+}
 
 stet new "$work/app" tool empty
 cd "$work/app"
 stet add "$package" scope/journeys
 
-echo "README.md's example"
-readme_block stet > src/main.stet
-stet release
-out/main > "$work/printed"
-readme_block text | diff - "$work/printed"
+for example in 1 2; do
+  echo "README.md's example $example"
+  readme_block stet $example > src/main.stet
+  stet release
+  out/main > "$work/printed"
+  readme_block text $example | diff - "$work/printed"
+done
 
 # A release only looks at the code that's called, and at generic code only for the types that it's
 # given. So this calls every query, for each kind of node.
@@ -42,8 +50,20 @@ fn has_right_answers<Node: Key + Copy + Owned>(a: Node, b: Node) -> Bool {
     and network.reachable(a, 0).values() == [0, 3]
 }
 
+fn stays_aboard<Node: Key + Copy + Owned>(a: Node, b: Node) -> Bool {
+  times = Map<Node, Int>.of_pairs([(a, 9), (b, 9)])
+  connections: List<Connection<Node>> = [
+    Connection { from: a, to: a, departs: 1, arrives: 2 },
+    Connection { from: a, to: b, departs: 2, arrives: 3 },
+  ]
+
+  network = Network.with_runs(times, connections, [[0, 1]], no_boarding: [1], no_getting_off: [0])
+  journey = network.earliest_arrival(a, b, 0) else return false
+  network.changes(journey) == 0 and network.rides(journey).map(ride => ride.legs) == [[0, 1]]
+}
+
 fn use_everything<Node: Key + Copy + Owned>(a: Node, b: Node) {
-  is_right = has_right_answers(a, b) catch _ { panic("a valid call failed") }
+  is_right = (has_right_answers(a, b) and stays_aboard(a, b)) catch _ { panic("a valid call failed") }
   if not is_right { panic("wrong answer") }
 }
 
