@@ -36,6 +36,11 @@ pub type Network<Node: Key + Copy + Owned> {
   }
   claim every board in @boards { board.all_distinct(departure => departure.connection) }
   claim every board in @boards { board.sorted((a, b) => a.departs < b.departs) }
+  // The hops and the slots are true to the runs, and the runs to the connections.
+  claim runs_hold_together(@runs, @connections)
+  claim is_index_of(@runs, @hops, @slots)
+  claim every hop in @hops { describes_hop(hop, @change_times, @connections) }
+  claim are_board_slots(@board_slots, @boards, @slots)
 
 // A connection as a search reads it. `connection` is its position in the caller's list.
 data Departure { connection: Size, to: Size, departs: Int, arrives: Int }
@@ -68,6 +73,11 @@ pub fn Network.new(
       and every connection in old connections { is_usable(connection, old change_times) })
   claim if succeeds {
     identical(result.change_times, old change_times) and result.connections == old connections
+  }
+
+  claim if succeeds {
+    result.runs.is_empty()
+      and every at in 0..result.connections.size { result.can_board(at) and result.can_get_off(at) }
   }
 
   // A refusal names something that really is wrong.

@@ -61,6 +61,8 @@ fn use_everything<Node: Key + Copy + Owned>(given: Network<Node>, from: Node, to
   _ = network.profile(from, to, time, time)
   _ = network.quickest(from, to, time)
   _ = network.reachable(from, time)
+  with_runs = Network.with_runs(given.change_times, given.connections, given.runs, [time], [time])
+  _ = with_runs.changes(Journey { departs: time, arrives: time, legs: [] })
 
   // These steps prove nothing here. They only have the laws above proved for this kind of node.
   proof {

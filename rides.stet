@@ -47,6 +47,9 @@ pub fn Network.changes(self, journey: Journey) -> Size fails UnknownLeg {
 }
 
 fn Network.is_next_in_run(self, earlier: Size, later: Size) -> Bool {
+  claim result == @stays_aboard(earlier, later)
+
+  proof staying_is_the_next_slot(self, earlier, later)
   @slot_of(earlier) is some(slot)
     and @hops.get(slot + 1) is some(next)
     and next.run == @hops[slot].run

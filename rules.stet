@@ -5,6 +5,8 @@ part of journeys
 
 // Whether one connection is the very next after another in a run.
 pub spec fn Network.stays_aboard(self, earlier: Int, later: Int) -> Bool {
+  opaque
+
   any run in @runs {
     any place in 1..run.size { run[place - 1] == earlier and run[place] == later }
   }
@@ -85,4 +87,68 @@ pub spec fn Network.has_fewest_legs(self, from: Node, to: Node, journey: Journey
 // Whether one node comes before another in the change times.
 pub spec fn Network.lists_before(self, first: Node, second: Node) -> Bool {
   @change_times.position(first) is some(a) and @change_times.position(second) is some(b) and a < b
+}
+
+// Whether a vehicle could make one connection and then another.
+pub spec fn carries_on<Node: Key + Copy + Owned>(
+  connections: [Connection<Node>],
+  earlier: Int,
+  later: Int,
+) -> Bool {
+  inbound = connections.get(earlier) else return false
+  onward = connections.get(later) else return false
+  onward.from == inbound.to and onward.departs >= inbound.arrives
+}
+
+pub spec fn runs_hold_together<Node: Key + Copy + Owned>(
+  runs: [List<Int>],
+  connections: [Connection<Node>],
+) -> Bool {
+  every run in runs {
+    every place in 1..run.size { carries_on(connections, run[place - 1], run[place]) }
+  }
+}
+
+// Whether the position at a place in a run is also at some other place, in any run.
+pub spec fn is_repeated(runs: [List<Int>], run: Int, place: Int, connection: Int) -> Bool {
+  any other_run, positions in runs {
+    any other_place, other in positions {
+      other == connection and (other_run != run or other_place != place)
+    }
+  }
+}
+
+pub spec fn are_valid_runs<Node: Key + Copy + Owned>(
+  runs: [List<Int>],
+  connections: [Connection<Node>],
+) -> Bool {
+  runs_hold_together(runs, connections) and every run, positions in runs {
+    every place, connection in positions {
+      0 <= connection < connections.size and not is_repeated(runs, run, place, connection)
+    }
+  }
+}
+
+// Whether a run has a connection, and it has that fault there.
+pub spec fn is_at_fault<Node: Key + Copy + Owned>(
+  runs: [List<Int>],
+  connections: [Connection<Node>],
+  run: Int,
+  connection: Int,
+  fault: RunFault,
+) -> Bool {
+  0 <= run < runs.size and any place, position in runs[run] {
+    position == connection and match fault {
+      :unlisted => not (0 <= connection < connections.size)
+      :repeated => is_repeated(runs, run, place, connection)
+      :leaves_from_elsewhere => place > 0
+        and connections.get(runs[run][place - 1]) is some(before)
+        and connections.get(connection) is some(link)
+        and link.from != before.to
+      :leaves_too_early => place > 0
+        and connections.get(runs[run][place - 1]) is some(before)
+        and connections.get(connection) is some(link)
+        and link.departs < before.arrives
+    }
+  }
 }

@@ -42,6 +42,50 @@ pub fn Network.with_runs(
   no_boarding: [Int] = [],
   no_getting_off: [Int] = [],
 ) -> Network<Node> fails InvalidNetwork<Node> | InvalidRun | InvalidMark {
+  spec listed = (old connections).size
+  claim succeeds
+    == ((every _, change_time in old change_times { change_time >= 0 })
+      and (every connection in old connections { is_usable(connection, old change_times) })
+      and are_valid_runs(old runs, old connections)
+      and (every marked in no_boarding { 0 <= marked < listed })
+      and every marked in no_getting_off { 0 <= marked < listed })
+  claim if succeeds {
+    identical(result.change_times, old change_times)
+      and result.connections == old connections
+      and result.runs == old runs
+  }
+
+  claim if succeeds {
+    every at in 0..listed {
+      result.can_board(at) != no_boarding.has(at)
+        and result.can_get_off(at) != no_getting_off.has(at)
+    }
+  }
+
+  // A refusal names something that really is wrong.
+  claim if fails :negative_change_time(node) {
+    (old change_times).get(node) is some(time) and time < 0
+  }
+
+  claim if fails :unlisted_node(index, node) {
+    (old connections).get(index) is some(bad)
+      and (bad.from == node or bad.to == node)
+      and not (old change_times).has(node)
+  }
+
+  claim if fails :arrives_before_departure(index) {
+    (old connections).get(index) is some(bad) and bad.arrives < bad.departs
+  }
+
+  claim if fails InvalidRun { run, connection, fault } {
+    is_at_fault(old runs, old connections, run, connection, fault)
+  }
+
+  claim if fails InvalidMark { connection } {
+    (no_boarding.has(connection) or no_getting_off.has(connection))
+      and not (0 <= connection < listed)
+  }
+
   network = Network.new(change_times, connections)
   (hops, slots) = network.index_runs(runs)
   board_slots = network.boards.map(board => board.map(departure => slots[departure.connection]))
@@ -68,9 +112,20 @@ pub fn Network.can_get_off(self, connection: Int) -> Bool {
 // Returns whether each of `count` connections is among those that are marked, or no flags if none
 // is.
 fn flags_for(marked: [Int], count: Size) -> List<Bool> fails InvalidMark {
+  claim succeeds == every connection in marked { 0 <= connection < count }
+  claim if fails InvalidMark { connection } {
+    marked.has(connection) and not (0 <= connection < count)
+  }
+
+  claim if succeeds {
+    every at in 0..count { (result.get(at) == true) == marked.has(at) }
+  }
+
   if marked.is_empty() { return [] }
   var flags = List.filled(count, false)
-  for connection in marked {
+  for done, connection in marked {
+    invariant every at in 0..count { flags[at] == marked[..done].has(at) }
+
     if not (0 <= connection < count) { fail InvalidMark { connection } }
     flags[connection] = true
   }
@@ -80,9 +135,36 @@ fn flags_for(marked: [Int], count: Size) -> List<Bool> fails InvalidMark {
 
 // Returns the hops and the slots for some runs of this network's connections.
 fn Network.index_runs(self, runs: [List<Int>]) -> (List<Hop>, List<Size?>) fails InvalidRun {
+  claim succeeds == are_valid_runs(runs, @connections)
+  claim if fails InvalidRun { run, connection, fault } {
+    is_at_fault(runs, @connections, run, connection, fault)
+  }
+
+  claim if succeeds {
+    is_index_of(runs, result.0, result.1) and result.1.size == @connections.size
+  }
+
+  claim if succeeds {
+    every hop in result.0 { describes_hop(hop, @change_times, @connections) }
+  }
+
   var hops = List<Hop>(), slots = List<Size?>.filled(@connections.size, none)
   for run, positions in runs {
+    invariant slots.size == @connections.size and is_index_up_to(runs, hops, slots, run, 0)
+    invariant every hop in hops { describes_hop(hop, @change_times, @connections) }
+    invariant every done in 0..run {
+      every place in 1..runs[done].size {
+        carries_on(@connections, runs[done][place - 1], runs[done][place])
+      }
+    }
+
     for place, connection in positions {
+      invariant slots.size == @connections.size and is_index_up_to(runs, hops, slots, run, place)
+      invariant every hop in hops { describes_hop(hop, @change_times, @connections) }
+      invariant every done in 1..place {
+        carries_on(@connections, positions[done - 1], positions[done])
+      }
+
       link = @connections.get(connection) else fail InvalidRun { run, connection, fault: :unlisted }
       if slots[connection] is not none { fail InvalidRun { run, connection, fault: :repeated } }
       if place > 0 {
@@ -108,5 +190,8 @@ fn Network.index_runs(self, runs: [List<Int>]) -> (List<Hop>, List<Size?>) fails
 fn Network.slot_of(self, connection: Size) -> Size? { try @slots.get(connection) }
 
 fn Network.slot_on_board(self, stop: Size, at: Size) -> Size? {
+  proved require stop < @boards.size and at < @boards[stop].size
+  claim result == @slot_of(@boards[stop][at].connection)
+
   if @board_slots.is_empty() { none } else { @board_slots[stop][at] }
 }
