@@ -4,7 +4,7 @@
 
 pub module
 
-part network, runs, rides, rules, search, proofs/runs, proofs/search, proofs/legs, proofs/work
+part network, runs, rides, rules, search, proofs/runs, proofs/search, proofs/changes, proofs/work
 
 import ./slot_set { SlotSet }
 

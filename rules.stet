@@ -24,6 +24,13 @@ pub spec fn Network.can_change(self, earlier: Int, later: Int) -> Bool {
     and @can_board(later)
 }
 
+// Whether each leg follows the one before it, by staying aboard or by a change.
+pub spec fn Network.joins_up(self, legs: [Size]) -> Bool {
+  every i in 1..legs.size {
+    @stays_aboard(legs[i - 1], legs[i]) or @can_change(legs[i - 1], legs[i])
+  }
+}
+
 // Whether a journey really goes from one node to another, at the times that it says.
 pub spec fn Network.is_journey(self, from: Node, to: Node, journey: Journey) -> Bool {
   legs = journey.legs
@@ -36,9 +43,7 @@ pub spec fn Network.is_journey(self, from: Node, to: Node, journey: Journey) -> 
     and last.arrives == journey.arrives
     and @can_board(legs[0])
     and @can_get_off(legs[legs.size - 1])
-    and every i in 1..legs.size {
-      @stays_aboard(legs[i - 1], legs[i]) or @can_change(legs[i - 1], legs[i])
-    }
+    and @joins_up(legs)
 }
 
 // How many of the steps from one leg to the next aren't made by staying aboard.

@@ -27,18 +27,21 @@ type Search<Node: Key + Copy + Owned> {
   taken_at: List<Size?>,
   // The slots of the connections in runs that have been taken. So has the rest of each one's run.
   ridden: SlotSet,
+  // Each connection that's been seen on a board, whether or not it could be boarded.
+  seen: ProofOnly<List<Size>>,
   // Each connection that's been taken, whether or not it led to a better arrival.
   taken: ProofOnly<List<Size>>,
 }
 
 // An arrival by one ride, which began with `boarded` and ended with `connection`. `previous` is the
-// step that led to it, or none for a first ride. `legs` counts the connections from the origin.
+// step that led to it, or none for a first ride. `rides` and `legs` count from the origin.
 data Step {
   boarded: Size,
   connection: Size,
   stop: Size,
   arrives: Int,
   previous: Size?,
+  rides: ProofOnly<Int>,
   legs: ProofOnly<Int>,
 }
 
@@ -49,7 +52,7 @@ fn Search.new(network: Network<Node>, origin: Size, deadline: Int) -> Search<Nod
   claim result.is_settled() and identical(result.network, network)
   claim result.origin == origin and result.deadline == deadline and result.ready == deadline + 1
   claim every best in result.best { best is none }
-  claim result.untaken() <= network.connections.size
+  claim result.taken.size == 0
 
   Search {
     network,
@@ -62,6 +65,7 @@ fn Search.new(network: Network<Node>, origin: Size, deadline: Int) -> Search<Nod
     taken_from: List.filled(network.boards.size, i128(deadline) + 1),
     taken_at: List<Size?>.filled(network.boards.size, none),
     ridden: SlotSet.new(network.hops.size),
+    seen: proof_only([]),
     taken: proof_only([]),
   }
 }
@@ -99,13 +103,13 @@ fn Search.next_journey(edit self, target: Size, limit: Int) -> Journey? {
     )
   }
 
-  claim if result is some(journey) { journey.legs.size <= (old self).untaken() - @untaken() }
+  claim if result is some(journey) { journey.legs.size <= @taken.size - old @taken.size }
 
   before = @best[target]?.arrives
   while @previous_departure() is some(departs) and departs >= limit {
     invariant @is_settled() and @has_same_goal(old self) and @ready <= old @ready
     invariant @bound(target) == (old self).bound(target)
-    invariant @untaken() <= (old self).untaken()
+    invariant @taken.size >= old @taken.size
     decreases @ready - Int.min_value()
 
     proof nothing_is_missed(self, target)
@@ -113,12 +117,8 @@ fn Search.next_journey(edit self, target: Size, limit: Int) -> Journey? {
     @leave_from(departs)
     if @best[target] is some(best) and some(best.arrives) != before {
       proof nothing_is_missed(self, target)
-      proof best_has_fewest_legs(self, earlier.steps.size, target, best)
-      return Journey {
-        departs,
-        arrives: best.arrives,
-        legs: @legs_to(best.step, proof_only(earlier.steps.size)),
-      }
+      proof best_has_fewest_changes(self, earlier.steps.size, target, best)
+      return Journey { departs, arrives: best.arrives, legs: @legs_to(best.step) }
     }
   }
 
@@ -144,31 +144,38 @@ fn Search.previous_departure(self) -> Int? {
   if count == 0 { none } else { board[count - 1].departs }
 }
 
-// Returns the connections that lead from the origin to a step. None of the steps on the way is
-// before `start`.
-fn Search.legs_to(self, last: Size, start: ProofOnly<Size>) -> List<Size> {
-  proved require @is_sound() and start <= last < @steps.size and stand_alone(@steps, start)
-  claim result.size == @steps[last].legs and result.size <= @steps.size - start
-  claim result.size > 0
-    and @network.connections.get(result[0]) is some(first)
-    and first.departs >= @ready
-    and @network.links(@origin, @steps[last].stop, Journey {
-      departs: first.departs,
-      arrives: @steps[last].arrives,
-      legs: result,
-    })
+// Returns the connections that lead from the origin to a step.
+fn Search.legs_to(self, last: Size) -> List<Size> {
+  proved require @is_sound() and last < @steps.size
+  claim result == @journey_to(last).legs
 
+  spec all = @legs_through(last, @stays_in(last))
+  proof legs_are_real(self, last, @stays_in(last))
   var legs = List<Size>(), at = last
   loop {
+    invariant at <= last and @legs_through(at, @stays_in(at)).is_prefix_of(all)
+    invariant legs.size + @steps[at].legs == all.size
+    invariant every i, leg in legs { leg == all[all.size - 1 - i] }
     decreases at
 
     step = @steps[at]
+    proof legs_are_real(self, at, @stays_in(at))
+    proof a_ride_stays_aboard(@network, step.boarded, step.connection, 0)
     legs.push(step.connection)
     if @network.slot_of(step.boarded) is some(on)
         and @network.slot_of(step.connection) is some(off) {
-      for slot in reverse on..off { legs.push(@network.hops[slot].connection) }
+      for slot in reverse on..off {
+        invariant @legs_through(at, slot - on).is_prefix_of(all)
+        invariant legs.size + step.legs == all.size + off - slot + 1
+        invariant every i, leg in legs { leg == all[all.size - 1 - i] }
+
+        proof legs_are_real(self, at, slot - on)
+        proof slot_is_true(@network, step.boarded)
+        legs.push(@network.hops[slot].connection)
+      }
     }
 
+    prove @legs_through(at, 0).is_prefix_of(all)
     at = step.previous else break
   }
 
@@ -180,10 +187,8 @@ fn Search.legs_to(self, last: Size, start: ProofOnly<Size>) -> List<Size> {
 fn Search.leave_from(edit self, ready: Int) {
   proved require @is_settled() and ready < @ready
   claim @is_settled() and @has_same_goal(old self) and @ready == ready
-  claim every stop in 0..@best.size { @bound(stop) <= (old self).bound(stop) }
-  claim @only_adds_to(old self) and stand_alone(@steps, old @steps.size)
+  claim @only_adds_to(old self) and @has_room_for_legs(old self, 0)
   claim @is_breadth_first(old @steps.size)
-  claim @steps.size + @untaken() <= old @steps.size + (old self).untaken()
 
   spec start = @steps.size
   prove every at in 0..start { @reaches_all_after(start, at) } by {
@@ -193,39 +198,42 @@ fn Search.leave_from(edit self, ready: Int) {
   }
 
   @ready = ready
+  spec resumed = self
   @take_departures(@origin, ready, none)
+  proof still_reached(resumed, self, start)
   proof what_is_taken_is_reached(self, start, @origin, ready, 1)
   while @followed < @steps.size {
     // Once the queue is empty, these make the search settled.
-    invariant @is_sound() and @takes_each_once() and @taken_from[@origin] <= ready
-    invariant @only_adds_to(old self)
-      and stand_alone(@steps, old @steps.size)
-      and @followed >= old @followed
+    invariant @is_sound() and @is_thorough() and @taken_from[@origin] <= ready
+    invariant @only_adds_to(old self) and @has_room_for_legs(old self, 0)
+    invariant @followed >= old @followed
 
-    // Steps are followed in order of their legs, so each arrival is first found with the fewest.
+    // Steps are followed in order of their rides, so each arrival is first found with the fewest.
     invariant is_in_layers(@steps, start, @followed)
 
-    // Whatever can be caught after a followed step has been reached, with at most one more leg.
+    // Whatever can be caught after a followed step has been reached, with at most one more ride.
     invariant @is_breadth_first(start)
-    decreases @work_left() - @followed
+    decreases @network.connections.size - @followed
 
     step = @steps[@followed]
     change_time = @network.change_times.value_at(step.stop)
+    spec earlier = self
     @take_departures(step.stop, i128(step.arrives) + change_time, @followed)
+    proof still_reached(earlier, self, start)
     proof what_is_taken_is_reached(
       self,
       start,
       step.stop,
       step.arrives + change_time,
-      step.legs + 1,
+      step.rides + 1,
     )
     @followed += 1
   }
 }
 
-// Takes each connection that leaves a stop at `ready` or later, unless it was taken before.
+// Boards each connection that leaves a stop at `ready` or later, unless it was taken before.
 fn Search.take_departures(edit self, stop: Size, ready: i128, previous: Size?) {
-  proved require @is_sound() and @takes_each_once() and stop < @best.size
+  proved require @is_sound() and @is_thorough() and stop < @best.size
   proved require if previous is some(at) {
     at < @steps.size
       and @steps[at].stop == stop
@@ -234,17 +242,12 @@ fn Search.take_departures(edit self, stop: Size, ready: i128, previous: Size?) {
     stop == @origin and ready == @ready
   }
 
-  claim @is_sound() and @has_same_goal(old self) and @ready == old @ready
-  claim @followed == old @followed and @only_adds_to(old self)
-  claim every at in old @steps.size..@steps.size { @steps[at].previous == previous }
+  claim @is_sound() and @is_thorough() and @has_same_goal(old self) and @ready == old @ready
+  claim @followed == old @followed and @only_adds_after(old self, previous)
   claim @taken_from == (old @taken_from).with_item_at(stop, min(ready, old @taken_from[stop]))
-  claim every each in 0..@best.size { @bound(each) <= (old self).bound(each) }
-  claim @work_left() <= (old self).work_left()
-  claim @takes_each_once()
 
   // The record has an entry for each departure that the search has moved past.
-  claim @taken.size + @untaken() == old @taken.size + (old self).untaken()
-  claim @steps.size + @untaken() <= old @steps.size + (old self).untaken()
+  claim @seen.size + @unseen() == old @seen.size + (old self).unseen()
 
   taken_from = @taken_from[stop]
   if ready >= taken_from { return }
@@ -256,23 +259,22 @@ fn Search.take_departures(edit self, stop: Size, ready: i128, previous: Size?) {
   prove first == leaving_before(board, ready)
   for at in first..board.size {
     invariant at <= leaving_before(board, taken_from)
-    invariant @steps.size <= old @steps.size + at - first
-    invariant @taken.size == old @taken.size + at - first
-    invariant @taken.all_distinct(connection => connection)
-    invariant every connection in @taken {
-      (old @taken).has(connection) or any done in first..at { board[done].connection == connection }
+    invariant @seen.size == old @seen.size + at - first
+    invariant @seen.all_distinct(connection => connection)
+    invariant every connection in @seen {
+      (old @seen).has(connection) or any done in first..at { board[done].connection == connection }
     }
 
-    invariant @is_sound() and @only_adds_to(old self)
-    invariant every added in old @steps.size..@steps.size { @steps[added].previous == previous }
-    invariant every each in 0..@best.size { @bound(each) <= (old self).bound(each) }
-    invariant @work_left() <= (old self).work_left()
-    invariant every done in first..at { @bound(board[done].to) <= board[done].arrives }
+    invariant @is_sound() and @takes_each_once() and @rides_to_the_end()
+    invariant @only_adds_after(old self, previous)
+    invariant every done in first..at { @has_boarded(board[done]) }
 
     Departure { connection, to, departs, arrives } = board[at]
     if departs >= taken_from { break }
-    @taken = proof_only(@taken + [connection])
+    prove not @seen.has(connection)
+    @seen = proof_only(@seen + [connection])
     if arrives > @deadline or not @network.can_board(connection) { continue }
+    prove @can_catch(connection, previous)
     if @network.slot_on_board(stop, at) is some(slot) {
       @ride_from(slot, previous)
     } else {
@@ -280,15 +282,23 @@ fn Search.take_departures(edit self, stop: Size, ready: i128, previous: Size?) {
     }
   }
 
+  proof still_boarded(old self, self)
   @taken_from[stop] = ready
   @taken_at[stop] = first
   proof only_one_stop_changes(@network.boards, old @taken_from, @taken_from, stop, @best.size)
 }
 
 // Returns where a time falls on a board. `later` is where some later time does, if that's known.
-// Walking back from there only reads departures that are about to be taken, so it beats a new
-// search.
+// Walking back from there only reads departures that are about to be taken, so it beats bisecting.
 fn first_leaving_from(board: [Departure], ready: i128, later: Size?) -> Size {
+  proved require board.sorted((a, b) => a.departs < b.departs)
+  proved require if later is some(end) {
+    end <= board.size and every at in end..board.size { board[at].departs >= ready }
+  }
+
+  claim result <= board.size
+  claim every at, departure in board { (departure.departs < ready) == (at < result) }
+
   var first = later else return board.partition_point(departure => departure.departs < ready)
   while first > 0 and board[first - 1].departs >= ready { first -= 1 }
   first
@@ -296,11 +306,29 @@ fn first_leaving_from(board: [Departure], ready: i128, later: Size?) -> Size {
 
 // Gets on a run and stays aboard, as far as the deadline or the part that was taken before.
 fn Search.ride_from(edit self, first: Size, previous: Size?) {
+  proved require @is_sound() and @takes_each_once() and @rides_to_the_end()
+  proved require first < @network.hops.size
+    and @can_catch(@network.hops[first].connection, previous)
+  claim @is_sound() and @takes_each_once() and @rides_to_the_end()
+  claim @only_adds_after(old self, previous) and @has_ridden(first)
+
   if @ridden.has(first) { return }
   boarded = @network.hops[first]
   for slot in first..@network.hops.size {
+    invariant @is_sound() and @takes_each_once() and @only_adds_after(old self, previous)
+    invariant @taken.size == old @taken.size + slot - first
+    invariant every each in 0..@network.hops.size {
+      @ridden.has(each) == ((old @ridden).has(each) or first <= each < slot)
+    }
+
+    invariant every done in first..slot {
+      @network.hops[done].run == boarded.run and @has_arrived_by(@network.hops[done])
+    }
+
     hop = @network.hops[slot]
     if hop.run != boarded.run or hop.arrives > @deadline or @ridden.has(slot) { break }
+    proof slots_are_in_order(@network, first, slot)
+    prove not @taken.has(hop.connection)
     @ridden.add(slot)
     @arrive(boarded.connection, hop.connection, hop.to, hop.arrives, previous)
   }
@@ -315,11 +343,35 @@ fn Search.arrive(
   arrives: Int,
   previous: Size?,
 ) {
+  proved require @is_sound() and @can_catch(boarded, previous)
+  proved require @network.carries(boarded, connection)
+    and @network.ends_at(connection, stop, arrives)
+  proved require arrives <= @deadline
+    and @legs_after(previous, boarded, connection) <= @taken.size + 1
+  proved require @takes_each_once() and @is_due(connection) and not @taken.has(connection)
+  claim @is_sound() and @takes_each_once() and @taken == old @taken + [connection]
+  claim @has_arrived(connection, stop, arrives) and @only_improves(old self)
+  claim every at in old @steps.size..@steps.size {
+    @steps[at].previous == previous
+      and @steps[at].legs == (old self).legs_after(previous, boarded, connection)
+  }
+
+  @taken = proof_only(@taken + [connection])
+  proof pigeonhole_in_range(@taken, each => each, 0, @network.connections.size)
   if @best[stop] is some(best) and best.arrives <= arrives { return }
   if not @network.can_get_off(connection) { return }
   @best[stop] = Best { arrives, step: @steps.size }
-  spec legs = if previous is some(before) { @steps[before].legs + 1 } else { 1 }
-  @steps.push(Step { boarded, connection, stop, arrives, previous, legs: proof_only(legs) })
+  spec legs = @legs_after(previous, boarded, connection)
+  spec rides = if previous is some(before) { @steps[before].rides + 1 } else { 1 }
+  @steps.push(Step {
+    boarded,
+    connection,
+    stop,
+    arrives,
+    previous,
+    rides: proof_only(rides),
+    legs: proof_only(legs),
+  })
 }
 
 // Returns the worthwhile journeys to another stop that fit between two times, in order. No two of
@@ -352,8 +404,8 @@ fn Network.worthwhile_journeys(
   var search = Search.new(self, origin, deadline), found = List<Journey>()
   while search.next_journey(target, ready) is some(journey) {
     decreases search.ready - Int.min_value()
-    invariant found.size + search.untaken() <= @connections.size
-    invariant found.sum(each => each.legs.size) + search.untaken() <= @connections.size
+    invariant found.size <= search.taken.size
+    invariant found.sum(each => each.legs.size) <= search.taken.size
     invariant every each in found {
       @is_worthwhile(from, to, each) and each.departs >= ready and each.arrives <= deadline
     }

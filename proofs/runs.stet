@@ -79,6 +79,54 @@ spec fn are_board_slots(
     })
 }
 
+// Whether the next slot is in the same run.
+spec fn Network.goes_on(self, slot: Int) -> Bool {
+  0 <= slot and slot + 1 < @hops.size and @hops[slot].run == @hops[slot + 1].run
+}
+
+// Whether one can get on a connection and stay aboard until the end of `last`, which may be the
+// same.
+spec fn Network.carries(self, first: Size, last: Size) -> Bool {
+  first == last
+    or (@slot_of(first) is some(on)
+      and @slot_of(last) is some(off)
+      and on <= off < @hops.size
+      and @hops[on].run == @hops[off].run)
+}
+
+// How many times that stays aboard.
+spec fn Network.stays_between(self, first: Size, last: Size) -> Int {
+  if @slot_of(first) is some(on) and @slot_of(last) is some(off) and on <= off {
+    off - on
+  } else {
+    0
+  }
+}
+
+// The connection that one is on after boarding another and staying aboard so many times.
+spec fn Network.leg_after(self, first: Size, stays: Int) -> Size {
+  if stays > 0 and @slot_of(first) is some(on) and on + stays < @hops.size {
+    @hops[on + stays].connection
+  } else {
+    first
+  }
+}
+
+proof fn slot_is_true<Node: Key + Copy + Owned>(network: Network<Node>, connection: Size) {
+  claim if network.slot_of(connection) is some(slot) {
+    slot < network.hops.size
+      and network.hops[slot].connection == connection
+      and network.ends_at(connection, network.hops[slot].to, network.hops[slot].arrives)
+  }
+}
+
+proof fn slots_are_in_order<Node: Key + Copy + Owned>(network: Network<Node>, on: Size, off: Size) {
+  require on <= off < network.hops.size
+  claim are_in_order(network.hops[on], network.hops[off], off - on)
+  claim network.slot_of(network.hops[on].connection) == some(on)
+  claim network.slot_of(network.hops[off].connection) == some(off)
+}
+
 // Staying aboard is going to the next slot, within a run.
 proof fn staying_is_the_next_slot<Node: Key + Copy + Owned>(
   network: Network<Node>,
@@ -87,7 +135,44 @@ proof fn staying_is_the_next_slot<Node: Key + Copy + Owned>(
 ) {
   claim network.stays_aboard(earlier, later)
     == (network.slot_of(earlier) is some(slot)
-      and slot + 1 < network.hops.size
-      and network.hops[slot].run == network.hops[slot + 1].run
+      and network.goes_on(slot)
       and network.hops[slot + 1].connection == later)
+  claim if network.stays_aboard(earlier, later) {
+    network.slot_of(earlier) is some(on) and network.slot_of(later) is some(off) and off == on + 1
+  }
+}
+
+proof fn staying_is_real<Node: Key + Copy + Owned>(
+  network: Network<Node>,
+  earlier: Size,
+  later: Size,
+) {
+  claim if network.stays_aboard(earlier, later) { carries_on(network.connections, earlier, later) }
+}
+
+// Each leg of a ride is the very next after the one before, and the last is where it gets off.
+proof fn a_ride_stays_aboard<Node: Key + Copy + Owned>(
+  network: Network<Node>,
+  first: Size,
+  last: Size,
+  stays: Int,
+) {
+  require network.carries(first, last), 0 <= stays <= network.stays_between(first, last)
+  claim network.leg_after(first, network.stays_between(first, last)) == last
+  claim if stays > 0 {
+    network.stays_aboard(network.leg_after(first, stays - 1), network.leg_after(first, stays))
+  }
+
+  slot_is_true(network, first)
+  slot_is_true(network, last)
+  if stays > 0 and network.slot_of(first) is some(on) and network.slot_of(last) is some(off) {
+    slots_are_in_order(network, on, on + stays - 1)
+    slots_are_in_order(network, on + stays - 1, on + stays)
+    slots_are_in_order(network, on + stays, off)
+    staying_is_the_next_slot(
+      network,
+      network.leg_after(first, stays - 1),
+      network.leg_after(first, stays),
+    )
+  }
 }

@@ -2,29 +2,39 @@
 
 part of journeys
 
+// Whether all that the search has found is real.
 spec fn Search.is_sound(self) -> Bool {
   stops = @network.boards.size
   @origin < stops
     and @best.size == stops
     and @taken_from.size == stops
-    and @followed <= @steps.size
+    and @taken_at.size == stops
+    and @ridden.limit == @network.hops.size
+    and @followed <= @steps.size <= @taken.size <= @network.connections.size
     and (every at, step in @steps { is_real(@network, @origin, @ready, @steps, at, step) })
+    and (every step in @steps { step.legs <= @taken.size })
     and (every stop, best in @best { is_recorded(@steps, @deadline, stop, best) })
-    and (every at, step in @steps { is_best_or_beaten(@best, at, step) })
-    and (every at in 0..@followed { is_followed(@network, @taken_from, @steps[at]) })
-    and every stop, board in @network.boards {
-      every departure in board {
-        if departure.departs >= @taken_from[stop] { @bound(departure.to) <= departure.arrives }
-      }
-    }
+    and every at, step in @steps { is_best_or_beaten(@best, at, step) }
+}
+
+// Whether the search has done all that it has marked as done, and none of it twice.
+spec fn Search.is_thorough(self) -> Bool {
+  @takes_each_once()
+    and @sees_each_once()
+    and @rides_to_the_end()
+    and @has_boarded_all(@taken_from)
+    and (every at in 0..@followed {
+      at < @steps.size and is_followed(@network, @taken_from, @steps[at])
+    })
+    and every stop, place in @taken_at { is_bookmarked(@network.boards, @taken_from, stop, place) }
 }
 
 // Whether the search has nothing left to do for its present start.
 spec fn Search.is_settled(self) -> Bool {
-  @is_sound() and @takes_each_once() and @followed == @steps.size and @taken_from[@origin] <= @ready
+  @is_sound() and @is_thorough() and @followed == @steps.size and @taken_from[@origin] <= @ready
 }
 
-// Whether a step's connection could really be caught, at the origin or after an earlier step.
+// Whether a step's ride could really be made, from the origin or after an earlier step.
 spec fn is_real<Node: Key + Copy + Owned>(
   network: Network<Node>,
   origin: Int,
@@ -33,18 +43,115 @@ spec fn is_real<Node: Key + Copy + Owned>(
   at: Int,
   step: Step,
 ) -> Bool {
-  connection = network.connections.get(step.connection) else return false
-  network.is_at(connection.to, step.stop)
-    and connection.arrives == step.arrives
-    and 1 <= step.legs <= at + 1
+  network.ends_at(step.connection, step.stop, step.arrives)
+    and network.can_get_off(step.connection)
+    and network.carries(step.boarded, step.connection)
+    and is_catchable(network, origin, ready, steps, step.boarded, step.previous)
+    and 1 <= step.rides <= at + 1
+    and step.legs >= 1
+    and step.legs
+      == legs_before(steps, step.previous)
+        + network.stays_between(step.boarded, step.connection)
+        + 1
     and if step.previous is some(previous) {
-      previous < at
-        and previous < steps.size
-        and network.can_change(steps[previous].connection, step.connection)
-        and step.legs == steps[previous].legs + 1
+      previous < at and step.rides == steps[previous].rides + 1
     } else {
-      network.is_at(connection.from, origin) and connection.departs >= ready and step.legs == 1
+      step.rides == 1
     }
+}
+
+// Whether a connection could be boarded after a step, or at the origin if there's none.
+spec fn is_catchable<Node: Key + Copy + Owned>(
+  network: Network<Node>,
+  origin: Int,
+  ready: Int,
+  steps: [Step],
+  boarded: Size,
+  previous: Size?,
+) -> Bool {
+  connection = network.connections.get(boarded) else return false
+  if previous is some(at) {
+    at < steps.size and network.can_change(steps[at].connection, boarded)
+  } else {
+    network.is_at(connection.from, origin)
+      and connection.departs >= ready
+      and network.can_board(boarded)
+  }
+}
+
+spec fn Search.can_catch(self, boarded: Size, previous: Size?) -> Bool {
+  is_catchable(@network, @origin, @ready, @steps, boarded, previous)
+}
+
+spec fn Network.ends_at(self, connection: Size, stop: Int, arrives: Int) -> Bool {
+  @connections.get(connection) is some(link) and @is_at(link.to, stop) and link.arrives == arrives
+}
+
+// Whether the search has done as well as getting off a connection would, if that's allowed.
+spec fn Search.has_arrived(self, connection: Size, stop: Int, arrives: Int) -> Bool {
+  not @network.can_get_off(connection) or @bound(stop) <= arrives
+}
+
+spec fn Search.has_arrived_by(self, hop: Hop) -> Bool {
+  @has_arrived(hop.connection, hop.to, hop.arrives)
+}
+
+// Whether a slot has been ridden, unless it's too late to matter.
+spec fn Search.has_ridden(self, slot: Int) -> Bool {
+  0 <= slot < @network.hops.size and (@ridden.has(slot) or @network.hops[slot].arrives > @deadline)
+}
+
+// Whether, from each slot that's been ridden, the search has both got off and stayed aboard.
+spec fn Search.rides_to_the_end(self) -> Bool {
+  every slot, hop in @network.hops {
+    if @ridden.has(slot) {
+      @has_arrived_by(hop) and if @network.goes_on(slot) { @has_ridden(slot + 1) }
+    }
+  }
+}
+
+// Whether a connection has been taken, unless it's too late to matter.
+spec fn Search.has_taken(self, connection: Size, stop: Int, arrives: Int) -> Bool {
+  arrives > @deadline
+    or if @network.slot_of(connection) is some(slot) {
+      slot < @network.hops.size and @ridden.has(slot)
+    } else {
+      @has_arrived(connection, stop, arrives)
+    }
+}
+
+spec fn Search.has_boarded(self, departure: Departure) -> Bool {
+  not @network.can_board(departure.connection)
+    or @has_taken(departure.connection, departure.to, departure.arrives)
+}
+
+// Whether all that leaves each stop from its time on has been boarded.
+spec fn Search.has_boarded_all(self, times: [i128]) -> Bool {
+  times.size == @network.boards.size and every stop, board in @network.boards {
+    every departure in board {
+      if departure.departs >= times[stop] { @has_boarded(departure) }
+    }
+  }
+}
+
+proof fn still_boarded<Node: Key + Copy + Owned>(earlier: Search<Node>, later: Search<Node>) {
+  require later.has_same_goal(earlier), later.only_adds_to(earlier)
+  require earlier.has_boarded_all(earlier.taken_from)
+  claim later.has_boarded_all(earlier.taken_from)
+}
+
+// Whether nothing from a place on a stop's board leaves before its `taken_from`.
+spec fn is_bookmarked(
+  boards: [List<Departure>],
+  taken_from: [i128],
+  stop: Int,
+  place: Size?,
+) -> Bool {
+  first = place else return true
+  0 <= stop < boards.size
+    and stop < taken_from.size
+    and first <= boards[stop].size
+    and every at in first..boards[stop].size { boards[stop][at].departs >= taken_from[stop] }
 }
 
 spec fn is_recorded(steps: [Step], deadline: Int, stop: Int, best: Best?) -> Bool {
@@ -76,15 +183,6 @@ spec fn Search.bound(self, stop: Int) -> Int {
   if 0 <= stop < @best.size and @best[stop] is some(best) { best.arrives } else { @deadline + 1 }
 }
 
-// Each step makes some arrival earlier, so this never grows, and it limits how many there can be.
-spec fn Search.work_left(self) -> Int { @steps.size + @best.sum(best => room_to_improve(best)) }
-
-spec fn room_to_improve(best: Best?) -> Int {
-  claim result >= 0
-
-  (if best is some(found) { found.arrives } else { Int.max_value() + 1 }) - Int.min_value()
-}
-
 spec fn Search.has_same_goal(self, other: Search<Node>) -> Bool {
   identical(@network, other.network) and @origin == other.origin and @deadline == other.deadline
 }
@@ -113,11 +211,20 @@ proof fn leg_is_covered<Node: Key + Copy + Owned>(
   decreases leg
   claim search.network.connections.get(journey.legs[leg]) is some(connection)
     and search.network.change_times.position(connection.to) is some(stop)
-    and search.bound(stop) <= connection.arrives
+    and search.has_taken(journey.legs[leg], stop, connection.arrives)
+    and search.has_arrived(journey.legs[leg], stop, connection.arrives)
 
   network = search.network
+  slot_is_true(network, journey.legs[leg])
   if leg > 0 {
     leg_is_covered(search, target, journey, leg - 1)
+    if network.stays_aboard(journey.legs[leg - 1], journey.legs[leg]) {
+      staying_is_the_next_slot(network, journey.legs[leg - 1], journey.legs[leg])
+      staying_is_real(network, journey.legs[leg - 1], journey.legs[leg])
+      slot_is_true(network, journey.legs[leg - 1])
+      return
+    }
+
     prove network.can_change(journey.legs[leg - 1], journey.legs[leg])
   }
 
@@ -149,7 +256,10 @@ proof fn leg_is_after_departure<Node: Key + Copy + Owned>(
   claim network.connections.get(journey.legs[leg]) is some(connection)
     and journey.departs <= connection.arrives
 
-  if leg > 0 { leg_is_after_departure(network, from, to, journey, leg - 1) }
+  if leg > 0 {
+    leg_is_after_departure(network, from, to, journey, leg - 1)
+    staying_is_real(network, journey.legs[leg - 1], journey.legs[leg])
+  }
 }
 
 // No journey arrives before it leaves.
@@ -187,29 +297,86 @@ spec fn Network.is_first_arrival(
     }
 }
 
+spec fn Search.stays_in(self, at: Int) -> Int {
+  step = @steps.get(at) else return 0
+  @network.stays_between(step.boarded, step.connection)
+}
+
+// The legs from the origin that lead to a step's ride, and those of the ride until it has stayed
+// aboard so many times.
+spec fn Search.legs_through(self, at: Int, stays: Int) -> [Size] {
+  decreases (at, stays)
+
+  if at < 0 or at >= @steps.size { return [] }
+  step = @steps[at]
+  before: [Size] = if stays > 0 {
+    @legs_through(at, stays - 1)
+  } else if step.previous is some(previous) and previous < at {
+    @legs_through(previous, @stays_in(previous))
+  } else {
+    []
+  }
+
+  before + [@network.leg_after(step.boarded, stays)]
+}
+
+proof fn legs_are_real<Node: Key + Copy + Owned>(search: Search<Node>, at: Int, stays: Int) {
+  require search.is_sound(), 0 <= at < search.steps.size, 0 <= stays <= search.stays_in(at)
+  decreases (at, stays)
+
+  spec legs = search.legs_through(at, stays)
+  claim legs.size == legs_before(search.steps, search.steps[at].previous) + stays + 1
+    and legs.size > 0
+  claim legs[legs.size - 1] == search.network.leg_after(search.steps[at].boarded, stays)
+  claim search.can_catch(legs[0], none) and search.network.joins_up(legs)
+  claim search.network.changes_in(legs) < search.steps[at].rides
+
+  step = search.steps[at]
+  if stays > 0 {
+    legs_are_real(search, at, stays - 1)
+    a_ride_stays_aboard(search.network, step.boarded, step.connection, stays)
+    one_more_leg(
+      search.network,
+      search.legs_through(at, stays - 1),
+      search.network.leg_after(step.boarded, stays),
+    )
+  } else if step.previous is some(previous) {
+    legs_are_real(search, previous, search.stays_in(previous))
+    a_ride_stays_aboard(
+      search.network,
+      search.steps[previous].boarded,
+      search.steps[previous].connection,
+      0,
+    )
+    one_more_leg(
+      search.network,
+      search.legs_through(previous, search.stays_in(previous)),
+      step.boarded,
+    )
+  }
+}
+
+proof fn one_more_leg<Node: Key + Copy + Owned>(network: Network<Node>, legs: [Size], leg: Size) {
+  require legs.size > 0, network.joins_up(legs)
+  require network.stays_aboard(legs[legs.size - 1], leg)
+    or network.can_change(legs[legs.size - 1], leg)
+  claim network.joins_up(legs + [leg])
+  claim network.changes_in(legs + [leg])
+    == network.changes_in(legs) + if network.stays_aboard(legs[legs.size - 1], leg) { 0 } else { 1 }
+}
+
 spec fn Search.journey_to(self, at: Int) -> Journey {
   require @is_sound(), 0 <= at < @steps.size
-  decreases at
   claim @network.links(@origin, @steps[at].stop, result)
     and result.departs >= @ready
     and result.arrives == @steps[at].arrives
-  claim result.legs.size <= at + 1 and result.legs[result.legs.size - 1] == @steps[at].connection
+  claim result.legs.size == @steps[at].legs and @network.changes_in(result.legs) < @steps[at].rides
 
-  step = @steps[at]
-  if step.previous is some(previous) {
-    before = @journey_to(previous)
-    Journey {
-      departs: before.departs,
-      arrives: step.arrives,
-      legs: before.legs + [step.connection],
-    }
-  } else {
-    Journey {
-      departs: @network.connections[step.connection].departs,
-      arrives: step.arrives,
-      legs: [step.connection],
-    }
-  }
+  proof legs_are_real(self, at, @stays_in(at))
+  proof a_ride_stays_aboard(@network, @steps[at].boarded, @steps[at].connection, 0)
+
+  legs = @legs_through(at, @stays_in(at))
+  Journey { departs: @network.connections[legs[0]].departs, arrives: @steps[at].arrives, legs }
 }
 
 proof fn best_is_first<Node: Key + Copy + Owned>(search: Search<Node>, target: Int) {
