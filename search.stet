@@ -269,17 +269,13 @@ fn Search.take_departures(edit self, stop: Size, ready: i128, previous: Size?) {
     invariant @only_adds_after(old self, previous)
     invariant every done in first..at { @has_boarded(board[done]) }
 
-    Departure { connection, to, departs, arrives } = board[at]
-    if departs >= taken_from { break }
-    prove not @seen.has(connection)
-    @seen = proof_only(@seen + [connection])
-    if arrives > @deadline or not @network.can_board(connection) { continue }
-    prove @can_catch(connection, previous)
-    if @network.slot_on_board(stop, at) is some(slot) {
-      @ride_from(slot, previous)
-    } else {
-      @arrive(connection, connection, to, arrives, previous)
-    }
+    departure = board[at]
+    if departure.departs >= taken_from { break }
+    prove describes(departure, stop, @network.change_times, @network.connections)
+    prove not @seen.has(departure.connection)
+    spec earlier = self
+    @get_on(departure, @network.slot_on_board(stop, at), previous)
+    proof additions_add_up(old self, earlier, self, previous)
   }
 
   proof still_boarded(old self, self)
@@ -302,6 +298,31 @@ fn first_leaving_from(board: [Departure], ready: i128, later: Size?) -> Size {
   var first = later else return board.partition_point(departure => departure.departs < ready)
   while first > 0 and board[first - 1].departs >= ready { first -= 1 }
   first
+}
+
+// Boards a departure, if that's allowed and it arrives in time.
+fn Search.get_on(edit self, departure: Departure, slot: Size?, previous: Size?) {
+  proved require @is_sound() and @takes_each_once() and @rides_to_the_end()
+  proved require @network.ends_at(departure.connection, departure.to, departure.arrives)
+  proved require slot == @network.slot_of(departure.connection)
+    and not @seen.has(departure.connection)
+  proved require if @network.can_board(departure.connection) {
+    @can_catch(departure.connection, previous)
+  }
+
+  claim @is_sound() and @takes_each_once() and @rides_to_the_end()
+  claim @only_adds_after(old self, previous) and @has_boarded(departure)
+  claim @seen == old @seen + [departure.connection]
+
+  Departure { connection, to, departs: _, arrives } = departure
+  proof slot_is_true(@network, connection)
+  @seen = proof_only(@seen + [connection])
+  if arrives > @deadline or not @network.can_board(connection) { return }
+  if slot is some(first) {
+    @ride_from(first, previous)
+  } else {
+    @arrive(connection, connection, to, arrives, previous)
+  }
 }
 
 // Gets on a run and stays aboard, as far as the deadline or the part that was taken before.

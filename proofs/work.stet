@@ -113,6 +113,17 @@ spec fn Search.only_adds_after(self, earlier: Search<Node>, previous: Size?) -> 
     and every at in earlier.steps.size..@steps.size { @steps[at].previous == previous }
 }
 
+proof fn additions_add_up<Node: Key + Copy + Owned>(
+  first: Search<Node>,
+  second: Search<Node>,
+  third: Search<Node>,
+  previous: Size?,
+) {
+  require second.only_adds_after(first, previous), third.only_adds_after(second, previous)
+  require third.has_same_goal(second), if previous is some(at) { at < first.steps.size }
+  claim third.only_adds_after(first, previous)
+}
+
 // Whether the steps since `earlier` have no more legs than have been taken since, plus `given`.
 spec fn Search.has_room_for_legs(self, earlier: Search<Node>, given: Int) -> Bool {
   every at in earlier.steps.size..@steps.size {
