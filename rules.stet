@@ -31,6 +31,11 @@ pub spec fn Network.joins_up(self, legs: [Size]) -> Bool {
   }
 }
 
+// Whether some legs join up, and also begin and end where that's allowed.
+pub spec fn Network.keeps_the_rules(self, legs: [Size]) -> Bool {
+  legs.size == 0 or (@can_board(legs[0]) and @can_get_off(legs[legs.size - 1]) and @joins_up(legs))
+}
+
 // Whether a journey really goes from one node to another, at the times that it says.
 pub spec fn Network.is_journey(self, from: Node, to: Node, journey: Journey) -> Bool {
   legs = journey.legs
@@ -41,9 +46,7 @@ pub spec fn Network.is_journey(self, from: Node, to: Node, journey: Journey) -> 
     and first.departs == journey.departs
     and last.to == to
     and last.arrives == journey.arrives
-    and @can_board(legs[0])
-    and @can_get_off(legs[legs.size - 1])
-    and @joins_up(legs)
+    and @keeps_the_rules(legs)
 }
 
 // How many of the steps from one leg to the next aren't made by staying aboard.
@@ -87,6 +90,30 @@ pub spec fn Network.has_fewest_legs(self, from: Node, to: Node, journey: Journey
       journey.legs.size <= other.legs.size
     }
   }
+}
+
+// Whether a ride stays aboard throughout, and begins and ends where and when it says.
+pub spec fn Network.is_ride(self, ride: Ride<Node>) -> Bool {
+  legs = ride.legs
+  if legs.size == 0 { return false }
+  first = @connections.get(legs[0]) else return false
+  last = @connections.get(legs[legs.size - 1]) else return false
+  first.from == ride.from
+    and first.departs == ride.departs
+    and last.to == ride.to
+    and last.arrives == ride.arrives
+    and every i in 1..legs.size { @stays_aboard(legs[i - 1], legs[i]) }
+}
+
+// Whether a ride gets on and off where that's allowed.
+pub spec fn Network.is_allowed(self, ride: Ride<Node>) -> Bool {
+  ride.legs.size > 0 and @can_board(ride.legs[0]) and @can_get_off(ride.legs[ride.legs.size - 1])
+}
+
+// Whether a ride begins where another ends, once the change time there is up.
+pub spec fn Network.leaves_time_between(self, earlier: Ride<Node>, later: Ride<Node>) -> Bool {
+  change_time = @change_times.get(earlier.to) else return false
+  later.from == earlier.to and later.departs >= earlier.arrives + change_time
 }
 
 // Whether one node comes before another in the change times.
