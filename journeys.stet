@@ -43,6 +43,10 @@ pub fn Network.earliest_arrival(self, from: Node, to: Node, ready: Int) -> Journ
   }
 
   claim if succeeds and result is some(journey) { @has_fewest_changes(from, to, journey) }
+  claim if succeeds and @runs.is_empty() and result is some(journey) {
+    @has_fewest_legs(from, to, journey)
+  }
+
   claim if succeeds {
     every other: Journey {
       if @is_journey(from, to, other) and other.departs >= ready {
@@ -52,6 +56,7 @@ pub fn Network.earliest_arrival(self, from: Node, to: Node, ready: Int) -> Journ
   }
 
   (origin, target) = (@stop_of(from), @stop_of(to))
+  proof without_runs_changes_are_legs(self, from, to)
   proof time_runs_forward(self, from, to)
   if origin == target { return staying_put(ready) }
 
@@ -73,6 +78,10 @@ pub fn Network.latest_departure(self, from: Node, to: Node, deadline: Int) -> Jo
   }
 
   claim if succeeds and result is some(journey) { @has_fewest_changes(from, to, journey) }
+  claim if succeeds and @runs.is_empty() and result is some(journey) {
+    @has_fewest_legs(from, to, journey)
+  }
+
   claim if succeeds {
     every other: Journey {
       if @is_journey(from, to, other) and other.arrives <= deadline {
@@ -82,6 +91,7 @@ pub fn Network.latest_departure(self, from: Node, to: Node, deadline: Int) -> Jo
   }
 
   (origin, target) = (@stop_of(from), @stop_of(to))
+  proof without_runs_changes_are_legs(self, from, to)
   proof time_runs_forward(self, from, to)
   if origin == target { return staying_put(deadline) }
 
@@ -110,6 +120,10 @@ pub fn Network.profile(self, from: Node, to: Node, first: Int, last: Int) -> Lis
     every journey in result { @has_fewest_changes(from, to, journey) }
   }
 
+  claim if succeeds and @runs.is_empty() {
+    every journey in result { @has_fewest_legs(from, to, journey) }
+  }
+
   claim if succeeds and from == to { result.is_empty() }
   claim if succeeds { result.strictly_sorted((a, b) => a.departs < b.departs) }
   claim if succeeds and from != to {
@@ -123,6 +137,7 @@ pub fn Network.profile(self, from: Node, to: Node, first: Int, last: Int) -> Lis
   }
 
   (origin, target) = (@stop_of(from), @stop_of(to))
+  proof without_runs_changes_are_legs(self, from, to)
   if origin == target or last < first { return [] }
 
   // The first arrival of what leaves after the period beats everything that arrives later.
@@ -150,6 +165,10 @@ pub fn Network.quickest(
   }
 
   claim if succeeds and result is some(journey) { @has_fewest_changes(from, to, journey) }
+  claim if succeeds and @runs.is_empty() and result is some(journey) {
+    @has_fewest_legs(from, to, journey)
+  }
+
   claim if succeeds {
     every other: Journey {
       if @is_journey(from, to, other) and other.departs >= ready and other.arrives <= deadline {
@@ -162,6 +181,7 @@ pub fn Network.quickest(
   }
 
   (origin, target) = (@stop_of(from), @stop_of(to))
+  proof without_runs_changes_are_legs(self, from, to)
   proof time_runs_forward(self, from, to)
   if deadline < ready { return none }
   if origin == target { return staying_put(ready) }

@@ -52,6 +52,49 @@ pub proof fn profile_omits_the_overtaken<Node: Key + Copy + Owned>(
   }
 }
 
+// Whether one network is another with more runs listed.
+pub spec fn has_more_runs<Node: Key + Copy + Owned>(
+  more: Network<Node>,
+  fewer: Network<Node>,
+) -> Bool {
+  identical(more.change_times, fewer.change_times)
+    and identical(more.connections, fewer.connections)
+    and (every at in 0..fewer.connections.size {
+      more.can_board(at) == fewer.can_board(at) and more.can_get_off(at) == fewer.can_get_off(at)
+    })
+    and every run in fewer.runs { more.runs.has(run) }
+}
+
+// Listing a run never makes an arrival later, or a node unreachable.
+pub proof fn a_run_never_hurts<Node: Key + Copy + Owned>(
+  more: Network<Node>,
+  fewer: Network<Node>,
+  from: Node,
+  to: Node,
+  ready: Int,
+  deadline: Int,
+) {
+  require has_more_runs(more, fewer)
+  claim if fewer.earliest_arrival(from, to, ready) returns some(before) {
+    more.earliest_arrival(from, to, ready) is some(after) and after.arrives <= before.arrives
+  }
+
+  claim if fewer.reachable(from, ready, deadline) returns reached
+      and reached.get(to) is some(before) {
+    more.reachable(from, ready, deadline).get(to) is some(after) and after <= before
+  }
+
+  prove every earlier: Size {
+    every later: Size {
+      if fewer.stays_aboard(earlier, later) { more.stays_aboard(earlier, later) }
+    }
+  }
+
+  prove every journey: Journey {
+    if fewer.is_journey(from, to, journey) { more.is_journey(from, to, journey) }
+  }
+}
+
 // Generic code is only proved for the types that it's called with. These calls have every claim in
 // the package proved for each kind of node below.
 fn use_everything<Node: Key + Copy + Owned>(given: Network<Node>, from: Node, to: Node, time: Int) {
@@ -67,6 +110,7 @@ fn use_everything<Node: Key + Copy + Owned>(given: Network<Node>, from: Node, to
   // These steps prove nothing here. They only have the laws above proved for this kind of node.
   proof {
     later_is_never_earlier(network, from, to, time, time)
+    a_run_never_hurts(network, network, from, to, time, time)
     profile_omits_the_overtaken(network, to, to, 0, 0, Journey { departs: 0, arrives: 0, legs: [] })
     if network.change_times.has(to) { latest_departure_is_the_last_chance(network, to, to, 0, 0) }
   }

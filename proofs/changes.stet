@@ -219,3 +219,31 @@ proof fn best_has_fewest_changes<Node: Key + Copy + Owned>(
     )
   }
 }
+
+proof fn every_step_is_a_change<Node: Key + Copy + Owned>(network: Network<Node>, legs: [Size]) {
+  require network.runs.is_empty()
+  decreases legs.size
+  claim network.changes_in(legs) == max(legs.size - 1, 0)
+
+  if legs.size > 1 { every_step_is_a_change(network, legs[..legs.size - 1]) }
+}
+
+// With no runs, a journey to another node that has the fewest changes has the fewest legs.
+proof fn without_runs_changes_are_legs<Node: Key + Copy + Owned>(
+  network: Network<Node>,
+  from: Node,
+  to: Node,
+) {
+  claim every journey: Journey {
+    if network.runs.is_empty() and from != to and network.has_fewest_changes(from, to, journey) {
+      network.has_fewest_legs(from, to, journey)
+    }
+  } by {
+    every_step_is_a_change(network, journey.legs)
+    prove every other: Journey {
+      network.changes_in(other.legs) == max(other.legs.size - 1, 0)
+    } by {
+      every_step_is_a_change(network, other.legs)
+    }
+  }
+}
