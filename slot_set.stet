@@ -20,7 +20,8 @@ pub fn SlotSet.has(self, slot: Size) -> Bool {
 }
 
 pub fn SlotSet.add(edit self, slot: Size) {
-  proved require slot < @limit
+  // As a `proved require`, this would have every importer's release prove the whole search again.
+  require slot < @limit
   claim @limit == old @limit
   claim every other in 0..@limit { @has(other) == (other == slot or (old self).has(other)) }
 

@@ -77,5 +77,11 @@ fn main() {
   use_everything(Berth { port: "Oban", number: 1 }, Berth { port: "Oban", number: 2 })
 }
 END
-stet release
+stet release > "$work/report" || { cat "$work/report"; exit 1; }
 out/main
+
+# This program has no claims, so any that were proved are the package's, which takes a minute.
+if grep 'Proved .* claims' "$work/report"; then
+  echo "An importer's release had to prove the package's claims"
+  exit 1
+fi
