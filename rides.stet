@@ -70,12 +70,6 @@ pub fn Network.rides(self, journey: Journey) -> List<Ride<Node>> fails UnknownLe
         }
     }
 
-    prove if at + 1 < legs.size {
-      legs[..at + 2][..at + 1] == legs[..at + 1]
-    } else {
-      legs[..at + 1] == legs
-    }
-
     if at + 1 < legs.size and @is_next_in_run(leg, legs[at + 1]) { continue }
     (first, last) = (@connections[legs[start]], @connections[leg])
     rides.push(Ride {

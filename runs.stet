@@ -123,9 +123,7 @@ fn flags_for(marked: [Int], count: Size) -> List<Bool> fails InvalidMark {
 
   if marked.is_empty() { return [] }
   var flags = List.filled(count, false)
-  for done, connection in marked {
-    invariant every at in 0..count { flags[at] == marked[..done].has(at) }
-
+  for connection in marked {
     if not (0 <= connection < count) { fail InvalidMark { connection } }
     flags[connection] = true
   }
@@ -151,7 +149,6 @@ fn Network.index_runs(self, runs: [List<Int>]) -> (List<Hop>, List<Size?>) fails
   var hops = List<Hop>(), slots = List<Size?>.filled(@connections.size, none)
   for run, positions in runs {
     invariant slots.size == @connections.size and is_index_up_to(runs, hops, slots, run, 0)
-    invariant every hop in hops { describes_hop(hop, @change_times, @connections) }
     invariant every done in 0..run {
       every place in 1..runs[done].size {
         carries_on(@connections, runs[done][place - 1], runs[done][place])

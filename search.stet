@@ -109,7 +109,6 @@ fn Search.next_journey(edit self, target: Size, limit: Int) -> Journey? {
   while @previous_departure() is some(departs) and departs >= limit {
     invariant @is_settled() and @has_same_goal(old self) and @ready <= old @ready
     invariant @bound(target) == (old self).bound(target)
-    invariant @taken.size >= old @taken.size
     decreases @ready - Int.min_value()
 
     proof nothing_is_missed(self, target)
@@ -201,6 +200,8 @@ fn Search.leave_from(edit self, ready: Int) {
   spec resumed = self
   @take_departures(@origin, ready, none)
   proof still_reached(resumed, self, start)
+
+  // Whatever can be caught at the origin has now been reached, with one ride.
   proof what_is_taken_is_reached(self, start, @origin, ready, 1)
   while @followed < @steps.size {
     // Once the queue is empty, these make the search settled.
@@ -219,6 +220,8 @@ fn Search.leave_from(edit self, ready: Int) {
     change_time = @network.change_times.value_at(step.stop)
     spec earlier = self
     @take_departures(step.stop, i128(step.arrives) + change_time, @followed)
+
+    // The steps before this one still reach all that they did.
     proof still_reached(earlier, self, start)
     proof what_is_taken_is_reached(
       self,

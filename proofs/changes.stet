@@ -112,7 +112,6 @@ proof fn a_ride_is_reached<Node: Key + Copy + Owned>(
   claim search.reaches_end_of(start, last, rides)
 
   network = search.network
-  slot_is_true(network, departure.connection)
   slot_is_true(network, last)
   if network.slot_of(departure.connection) is some(on) and network.slot_of(last) is some(off) {
     the_rest_is_ridden(search, on, off)
@@ -211,12 +210,6 @@ proof fn best_has_fewest_changes<Node: Key + Copy + Owned>(
     }
   } by {
     leg_is_reached(search, start, target, journey, journey.legs.size - 1)
-    prove journey.legs[..journey.legs.size] == journey.legs
-    prove search.reaches_end_of(
-      start,
-      journey.legs[journey.legs.size - 1],
-      search.network.changes_in(journey.legs) + 1,
-    )
   }
 }
 
@@ -240,10 +233,5 @@ proof fn without_runs_changes_are_legs<Node: Key + Copy + Owned>(
     }
   } by {
     every_step_is_a_change(network, journey.legs)
-    prove every other: Journey {
-      network.changes_in(other.legs) == max(other.legs.size - 1, 0)
-    } by {
-      every_step_is_a_change(network, other.legs)
-    }
   }
 }

@@ -163,16 +163,9 @@ proof fn a_ride_stays_aboard<Node: Key + Copy + Owned>(
     network.stays_aboard(network.leg_after(first, stays - 1), network.leg_after(first, stays))
   }
 
-  slot_is_true(network, first)
-  slot_is_true(network, last)
   if stays > 0 and network.slot_of(first) is some(on) and network.slot_of(last) is some(off) {
     slots_are_in_order(network, on, on + stays - 1)
     slots_are_in_order(network, on + stays - 1, on + stays)
     slots_are_in_order(network, on + stays, off)
-    staying_is_the_next_slot(
-      network,
-      network.leg_after(first, stays - 1),
-      network.leg_after(first, stays),
-    )
   }
 }

@@ -256,10 +256,7 @@ proof fn leg_is_after_departure<Node: Key + Copy + Owned>(
   claim network.connections.get(journey.legs[leg]) is some(connection)
     and journey.departs <= connection.arrives
 
-  if leg > 0 {
-    leg_is_after_departure(network, from, to, journey, leg - 1)
-    staying_is_real(network, journey.legs[leg - 1], journey.legs[leg])
-  }
+  if leg > 0 { leg_is_after_departure(network, from, to, journey, leg - 1) }
 }
 
 // No journey arrives before it leaves.
@@ -335,34 +332,9 @@ proof fn legs_are_real<Node: Key + Copy + Owned>(search: Search<Node>, at: Int, 
   if stays > 0 {
     legs_are_real(search, at, stays - 1)
     a_ride_stays_aboard(search.network, step.boarded, step.connection, stays)
-    one_more_leg(
-      search.network,
-      search.legs_through(at, stays - 1),
-      search.network.leg_after(step.boarded, stays),
-    )
   } else if step.previous is some(previous) {
     legs_are_real(search, previous, search.stays_in(previous))
-    a_ride_stays_aboard(
-      search.network,
-      search.steps[previous].boarded,
-      search.steps[previous].connection,
-      0,
-    )
-    one_more_leg(
-      search.network,
-      search.legs_through(previous, search.stays_in(previous)),
-      step.boarded,
-    )
   }
-}
-
-proof fn one_more_leg<Node: Key + Copy + Owned>(network: Network<Node>, legs: [Size], leg: Size) {
-  require legs.size > 0, network.joins_up(legs)
-  require network.stays_aboard(legs[legs.size - 1], leg)
-    or network.can_change(legs[legs.size - 1], leg)
-  claim network.joins_up(legs + [leg])
-  claim network.changes_in(legs + [leg])
-    == network.changes_in(legs) + if network.stays_aboard(legs[legs.size - 1], leg) { 0 } else { 1 }
 }
 
 spec fn Search.journey_to(self, at: Int) -> Journey {
