@@ -42,9 +42,7 @@ pub fn Network.rides(self, journey: Journey) -> List<Ride<Node>> fails UnknownLe
 
   var rides = List<Ride<Node>>(), start = 0
   for at, leg in legs {
-    invariant start <= at
-      and (start < legs.size or at == legs.size)
-      and (at < legs.size or start == at)
+    invariant start <= at and (at < legs.size or start == at)
     invariant rides.flat_map(ride => ride.legs) == legs[..start]
     invariant every ride in rides { @is_ride(ride) }
     invariant every i in start + 1..min(at + 1, legs.size) { @stays_aboard(legs[i - 1], legs[i]) }

@@ -207,7 +207,7 @@ fn try_busy_hub() {
 }
 
 // The ticket's case 8. With no change time, the run can also be boarded again at every node, and a
-// search that then rode it to the end again would take hours.
+// search that then rode it to the end again would take minutes.
 fn try_long_run(change_time: Int) {
   count = 200_000
   Console.print("One run of {count} connections, with a change time of {change_time}")
@@ -231,7 +231,7 @@ fn try_long_run(change_time: Int) {
 }
 
 // Each earlier departure joins the run one node further back, so a profile that rode on to the end
-// each time would take hours.
+// each time would take minutes.
 fn try_feeders() {
   count = 200_000
   Console.print("{count} departures that each join one run at a different node")
