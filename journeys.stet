@@ -4,7 +4,8 @@
 
 pub module
 
-part network, runs, rides, rules, search, proofs/runs, proofs/search, proofs/changes, proofs/work
+part network, runs, rides, stopover, rules, search
+part proofs/runs, proofs/search, proofs/changes, proofs/work
 
 import ./slot_set { SlotSet }
 

@@ -1,0 +1,126 @@
+// Examples of stopping over, worked out by hand. The first six tests are the ticket's cases.
+import journeys { Connection, InvalidStopover, Journey, Network, UnknownNode }
+import ./ferries { sailing }
+
+// Every change time is 5.
+fn timetable(
+  take connections: List<Connection<Text>>,
+  take runs: List<List<Int>> = [],
+  no_boarding: [Int] = [],
+  no_getting_off: [Int] = [],
+) -> Network<Text> {
+  change_times = Map.of(["A", "B", "C", "D", "E"], node => (Text(node), 5))
+  Network.with_runs(change_times, connections, runs, no_boarding, no_getting_off)
+}
+
+// Describes the journey from A.
+fn plan(network: Network<Text>, via: Text, to: Text, stay: Int, ready: Int = 0) -> Text {
+  found = network.stop_over("A", via, to, ready, stay) else return "none"
+  Journey { departs, arrives, legs } = found.journey
+  "{departs} to {arrives} by {legs}, ashore {found.arrives_at_stopover} to {found.leaves_stopover}"
+}
+
+// Returns the changes of the journey from A, and the legs of each ride.
+fn rides(network: Network<Text>, via: Text, to: Text, stay: Int) -> Text {
+  journey = network.stop_over("A", via, to, 0, stay)?.journey else return "none"
+  "{network.changes(journey)} in {network.rides(journey).map(ride => ride.legs)}"
+}
+
+fn two_onward() -> Network<Text> {
+  timetable([
+    sailing("A", "B", 0, 10),
+    sailing("B", "C", 20, 30),
+    sailing("B", "C", 70, 80),
+    sailing("A", "C", 1, 9),
+  ])
+}
+
+test "the stay decides which connection goes on" {
+  expect plan(two_onward(), "B", "C", 60) == "0 to 80 by [0, 2], ashore 10 to 70"
+  expect rides(two_onward(), "B", "C", 60) == "1 in [[0], [2]]"
+  expect plan(two_onward(), "B", "C", 10) == "0 to 30 by [0, 1], ashore 10 to 20"
+  expect plan(two_onward(), "B", "C", 61) == "none"
+}
+
+test "a day trip ends where it began, and each half leaves as late as it can" {
+  network = timetable([
+    sailing("A", "B", 0, 20),
+    sailing("A", "B", 5, 20),
+    sailing("B", "A", 40, 60),
+    sailing("B", "A", 100, 130),
+    sailing("B", "A", 110, 130),
+  ])
+
+  expect plan(network, "B", "A", 30) == "5 to 130 by [1, 4], ashore 20 to 110"
+}
+
+test "a stopover leaves one run and joins another" {
+  connections: List<Connection<Text>> = [
+    sailing("A", "B", 0, 10),
+    sailing("B", "C", 11, 20),
+    sailing("C", "D", 21, 30),
+    sailing("C", "D", 50, 60),
+    sailing("D", "E", 61, 70),
+  ]
+
+  network = timetable(connections, [[0, 1, 2], [3, 4]])
+  expect plan(network, "C", "E", 20) == "0 to 70 by [0, 1, 3, 4], ashore 20 to 50"
+  expect rides(network, "C", "E", 20) == "1 in [[0, 1], [3, 4]]"
+}
+
+test "the marks apply at a stopover" {
+  connections: List<Connection<Text>> = [
+    sailing("A", "B", 0, 10),
+    sailing("A", "B", 15, 25),
+    sailing("B", "C", 30, 40),
+    sailing("B", "C", 45, 50),
+    sailing("B", "C", 55, 65),
+  ]
+
+  network = timetable(connections, no_boarding: [3], no_getting_off: [0])
+  expect plan(network, "B", "C", 15) == "15 to 65 by [1, 4], ashore 25 to 55"
+}
+
+test "a vehicle that waits out the stay is one ride" {
+  network = timetable([sailing("A", "B", 0, 10), sailing("B", "C", 100, 110)], [[0, 1]])
+  expect plan(network, "B", "C", 60) == "0 to 110 by [0, 1], ashore 10 to 100"
+  expect rides(network, "B", "C", 60) == "0 in [[0, 1]]"
+  expect plan(network, "B", "C", Int.max_value()) == "none"
+  expect plan(network, "C", "B", 60) == "none"
+}
+
+test "a query fails for a node, then for the stay, and then for the stopover" {
+  network = two_onward()
+  expect network.stop_over("A", "X", "Y", 0, -1) fails UnknownNode { node: "X" }
+  expect network.stop_over("A", "B", "C", 0, -1) fails InvalidStopover.negative_stay
+  expect network.stop_over("A", "A", "C", 0, 60) fails InvalidStopover.at_start
+  expect network.stop_over("A", "C", "C", 0, 60) fails InvalidStopover.at_destination
+
+  expect network.stop_over("Z", "X", "Y", 0, -1) fails UnknownNode { node: "Z" }
+  expect network.stop_over("A", "A", "Y", 0, -1) fails UnknownNode { node: "Y" }
+  expect network.stop_over("A", "A", "A", 0, -1) fails InvalidStopover.negative_stay
+}
+
+test "a refusal says what's wrong" {
+  expect InvalidStopover.all.map(fault => "{fault}")
+    == ["the stay is negative", "the stopover is the start", "the stopover is the destination"]
+}
+
+test "a stay may end at the largest time" {
+  last = Int.max_value()
+  network = timetable([sailing("A", "B", 0, 10), sailing("B", "C", last, last)])
+  expect plan(network, "B", "C", last - 10) == "0 to {last} by [0, 1], ashore 10 to {last}"
+  expect plan(network, "B", "C", last - 9) == "none"
+}
+
+test "a short stay doesn't shorten the change time, or add to it" {
+  network =
+    timetable([sailing("A", "B", 0, 10), sailing("B", "C", 14, 20), sailing("B", "C", 15, 30)])
+  expect plan(network, "B", "C", each(0..=5)) == "0 to 30 by [0, 2], ashore 10 to 15"
+}
+
+test "after a short stay, the same vehicle needs no change time" {
+  network = timetable([sailing("A", "B", 0, 10), sailing("B", "C", 12, 20)], [[0, 1]])
+  expect plan(network, "B", "C", each(0..=2)) == "0 to 20 by [0, 1], ashore 10 to 12"
+  expect plan(network, "B", "C", 3) == "none"
+}
