@@ -12,6 +12,8 @@ type Search<Node: Key + Copy + Owned> {
   origin: Size,
   // Connections that arrive after this are ignored.
   deadline: Int,
+  // These connections are treated as if they were marked "no boarding".
+  barred: read Set<Size>,
   // The journeys that leave the origin at this time or later have been searched.
   ready: i128,
   // Each arrival that was the earliest at its stop when it was found. This is also the queue.
@@ -47,7 +49,14 @@ data Step {
 
 data Best { arrives: Int, step: Size }
 
-fn Search.new(network: Network<Node>, origin: Size, deadline: Int) -> Search<Node> {
+const nothing_barred = Set<Size>()
+
+fn Search.new(
+  network: Network<Node>,
+  origin: Size,
+  deadline: Int,
+  barred: Set<Size> = nothing_barred,
+) -> Search<Node> {
   proved require origin < network.boards.size
   claim result.is_settled() and identical(result.network, network)
   claim result.origin == origin and result.deadline == deadline and result.ready == deadline + 1
@@ -58,6 +67,7 @@ fn Search.new(network: Network<Node>, origin: Size, deadline: Int) -> Search<Nod
     network,
     origin,
     deadline,
+    barred,
     ready: i128(deadline) + 1,
     steps: [],
     followed: 0,
@@ -320,12 +330,16 @@ fn Search.get_on(edit self, departure: Departure, slot: Size?, previous: Size?) 
   Departure { connection, to, departs: _, arrives } = departure
   proof slot_is_true(@network, connection)
   @seen = proof_only(@seen + [connection])
-  if arrives > @deadline or not @network.can_board(connection) { return }
+  if arrives > @deadline or not @may_board(connection) { return }
   if slot is some(first) {
     @ride_from(first, previous)
   } else {
     @arrive(connection, connection, to, arrives, previous)
   }
+}
+
+fn Search.may_board(self, connection: Size) -> Bool {
+  @network.can_board(connection) and not @barred.has(connection)
 }
 
 // Gets on a run and stays aboard, as far as the deadline or the part that was taken before.
@@ -453,7 +467,13 @@ fn Network.worthwhile_journeys(
 
 // Returns the earliest arrival at another stop. A search with no deadline would read the rest of
 // the timetable, so this one looks twice as far ahead each time, until it finds something.
-fn Network.first_arrival(self, origin: Size, target: Size, ready: Int) -> Int? {
+fn Network.first_arrival(
+  self,
+  origin: Size,
+  target: Size,
+  ready: Int,
+  barred: Set<Size> = nothing_barred,
+) -> Int? {
   proved require origin < @boards.size and target < @boards.size
   claim @is_first_arrival(origin, target, ready, Int.max_value(), result)
 
@@ -462,22 +482,29 @@ fn Network.first_arrival(self, origin: Size, target: Size, ready: Int) -> Int? {
   // Setting up a search visits every stop, so there's no gain in looking at fewer connections.
   var count = @boards.size + 1
   while count < ahead.size {
-    if @arrival_by(origin, target, ready, ahead[count]) is some(arrives) { return arrives }
+    if @arrival_by(origin, target, ready, ahead[count], barred) is some(arrives) { return arrives }
     count *= 2
   }
 
-  @arrival_by(origin, target, ready, Int.max_value())
+  @arrival_by(origin, target, ready, Int.max_value(), barred)
 }
 
 // Returns the earliest arrival at another stop, if that's by the deadline.
-fn Network.arrival_by(self, origin: Size, target: Size, ready: Int, deadline: Int) -> Int? {
+fn Network.arrival_by(
+  self,
+  origin: Size,
+  target: Size,
+  ready: Int,
+  deadline: Int,
+  barred: Set<Size>,
+) -> Int? {
   proved require origin < @boards.size and target < @boards.size
   claim @is_first_arrival(origin, target, ready, deadline, result)
 
   proof time_runs_forward(self, @change_times.key_at(origin), @change_times.key_at(target))
   if deadline < ready { return none }
 
-  var search = Search.new(self, origin, deadline)
+  var search = Search.new(self, origin, deadline, barred)
   search.leave_from(ready)
   proof best_is_first(search, target)
   search.best[target]?.arrives

@@ -36,9 +36,30 @@ pub fn Network.stop_over(
   second = try @earliest_arrival(via, to, try first.arrives.checked_add(stay))
   if @can_follow(first, second, stop) { return join(first, second) }
 
-  // The stay is shorter than the change time, and `second` leaves too soon to be caught.
-  changed = try first.arrives.checked_add(@change_times.value_at(stop))
-  join(first, try @earliest_arrival(via, to, changed))
+  // The stay is shorter than the change time, and `second` leaves too soon to be caught. Until the
+  // change time is up, the only way on is by the same vehicle.
+  stay_ends = first.arrives + stay
+  barred = @barred_between(
+    stop,
+    stay_ends,
+    i128(first.arrives) + @change_times.value_at(stop),
+    first.legs[first.legs.size - 1],
+  )
+  var search = Search.new(self, stop, try @first_arrival(stop, target, stay_ends, barred), barred)
+  join(first, try search.next_journey(target, stay_ends))
+}
+
+// Returns what leaves a stop from `start` until just before `end`, unless it carries on from
+// `inbound`.
+fn Network.barred_between(self, stop: Size, start: Int, end: i128, inbound: Size) -> Set<Size> {
+  board = @boards[stop][..]
+  var barred = Set<Size>()
+  for departure in board[first_leaving_from(board, start, none)..] {
+    if departure.departs >= end { break }
+    if not @is_next_in_run(inbound, departure.connection) { barred.add(departure.connection) }
+  }
+
+  barred
 }
 
 // Whether a journey from a stop can be caught after one that ends there.

@@ -124,3 +124,33 @@ test "after a short stay, the same vehicle needs no change time" {
   expect plan(network, "B", "C", each(0..=2)) == "0 to 20 by [0, 1], ashore 10 to 12"
   expect plan(network, "B", "C", 3) == "none"
 }
+
+test "the same vehicle goes on, although a faster one leaves too soon" {
+  connections: List<Connection<Text>> = [
+    sailing("A", "B", 0, 10),
+    sailing("B", "C", 12, 25),
+    sailing("B", "C", 13, 20),
+    sailing("B", "C", 15, 30),
+  ]
+
+  network = timetable(connections, [[0, 1]])
+  expect plan(network, "B", "C", each(0..=2)) == "0 to 25 by [0, 1], ashore 10 to 12"
+  expect plan(network, "B", "C", 3) == "0 to 30 by [0, 3], ashore 10 to 15"
+
+  // A stopover gets off and on again, however short it is.
+  marked = timetable(connections, [[0, 1]], no_boarding: [1])
+  expect plan(marked, "B", "C", 0) == "0 to 30 by [0, 3], ashore 10 to 15"
+}
+
+test "one can stay aboard through a call at the stopover that's too soon to change onto" {
+  connections: List<Connection<Text>> = [
+    sailing("A", "B", 0, 10),
+    sailing("B", "D", 11, 12),
+    sailing("D", "B", 12, 13),
+    sailing("B", "C", 14, 20),
+  ]
+
+  network = timetable(connections, [[0, 1, 2, 3]], no_getting_off: [2])
+  expect plan(network, "B", "C", 1) == "0 to 20 by [0, 1, 2, 3], ashore 10 to 11"
+  expect plan(network, "B", "C", 2) == "none"
+}
