@@ -96,9 +96,11 @@ pub fn Network.changes(self, journey: Journey) -> Size fails UnknownLeg {
 fn Network.is_next_in_run(self, earlier: Size, later: Size) -> Bool {
   claim result == @stays_aboard(earlier, later)
 
-  proof staying_is_the_next_slot(self, earlier, later)
-  @slot_of(earlier) is some(slot)
-    and @hops.get(slot + 1) is some(next)
-    and next.run == @hops[slot].run
-    and next.connection == later
+  @next_in_run(earlier) == later
+}
+
+fn Network.next_in_run(self, earlier: Size) -> Size? {
+  slot = try @slot_of(earlier)
+  next = try @hops.get(slot + 1)
+  if next.run == @hops[slot].run { next.connection } else { none }
 }

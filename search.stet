@@ -14,6 +14,8 @@ type Search<Node: Key + Copy + Owned> {
   deadline: Int,
   // These connections are treated as if they were marked "no boarding".
   barred: read Set<Size>,
+  // At this stop, every arrival gets a step, even if it isn't the earliest.
+  watched: Size?,
   // The journeys that leave the origin at this time or later have been searched.
   ready: i128,
   // Each arrival that was the earliest at its stop when it was found. This is also the queue.
@@ -56,6 +58,7 @@ fn Search.new(
   origin: Size,
   deadline: Int,
   barred: Set<Size> = nothing_barred,
+  watched: Size? = none,
 ) -> Search<Node> {
   proved require origin < network.boards.size
   claim result.is_settled() and identical(result.network, network)
@@ -68,6 +71,7 @@ fn Search.new(
     origin,
     deadline,
     barred,
+    watched,
     ready: i128(deadline) + 1,
     steps: [],
     followed: 0,
@@ -135,6 +139,12 @@ fn Search.next_journey(edit self, target: Size, limit: Int) -> Journey? {
   none
 }
 
+// Moves the start back through all of the origin's departures, as far as `limit`. So each step is
+// found from the last departure that leads to it.
+fn Search.leave_from_each(edit self, limit: Int) {
+  while @previous_departure() is some(departs) and departs >= limit { @leave_from(departs) }
+}
+
 // Returns the last time that something leaves the origin, before the times that have been searched.
 fn Search.previous_departure(self) -> Int? {
   proved require @is_sound()
@@ -151,6 +161,12 @@ fn Search.previous_departure(self) -> Int? {
   board = @network.boards[@origin][..]
   count = board.partition_point(departure => departure.departs < @ready)
   if count == 0 { none } else { board[count - 1].departs }
+}
+
+// Returns the journey from the origin to a step.
+fn Search.trace_back(self, last: Size) -> Journey {
+  legs = @legs_to(last)
+  Journey { departs: @network.connections[legs[0]].departs, arrives: @steps[last].arrives, legs }
 }
 
 // Returns the connections that lead from the origin to a step.
@@ -372,7 +388,8 @@ fn Search.ride_from(edit self, first: Size, previous: Size?) {
   }
 }
 
-// Ends a ride at a stop, if that's allowed and is the earliest arrival there so far.
+// Ends a ride at a stop, if that's allowed, and the stop is watched or it's the earliest arrival
+// there so far.
 fn Search.arrive(
   edit self,
   boarded: Size,
@@ -396,9 +413,10 @@ fn Search.arrive(
 
   @taken = proof_only(@taken + [connection])
   proof pigeonhole_in_range(@taken, each => each, 0, @network.connections.size)
-  if @best[stop] is some(best) and best.arrives <= arrives { return }
+  is_beaten = @best[stop] is some(best) and best.arrives <= arrives
+  if is_beaten and @watched != stop { return }
   if not @network.can_get_off(connection) { return }
-  @best[stop] = Best { arrives, step: @steps.size }
+  if not is_beaten { @best[stop] = Best { arrives, step: @steps.size } }
   spec legs = @legs_after(previous, boarded, connection)
   spec rides = if previous is some(before) { @steps[before].rides + 1 } else { 1 }
   @steps.push(Step {

@@ -18,7 +18,9 @@ InvalidStopover is Shown {
 }
 
 // Returns the earliest arrival at `via`, joined to the earliest arrival from there once the stay is
-// over, or none if there's no way. `from` and `to` may be the same.
+// over, or none if there's no way. `from` and `to` may be the same. If the stay is shorter than the
+// change time, the second of those may leave too soon to be caught. Then it returns the two halves
+// that arrive first, of those that give the whole stay and can be caught.
 pub fn Network.stop_over(
   self,
   from: Node,
@@ -35,28 +37,62 @@ pub fn Network.stop_over(
   first = try @earliest_arrival(from, via, ready)
   second = try @earliest_arrival(via, to, try first.arrives.checked_add(stay))
   if @can_follow(first, second, stop) { return join(first, second) }
-
-  // The stay is shorter than the change time, and `second` leaves too soon to be caught. Until the
-  // change time is up, the only way on is by the same vehicle.
-  stay_ends = first.arrives + stay
-  barred = @barred_between(
-    stop,
-    stay_ends,
-    i128(first.arrives) + @change_times.value_at(stop),
-    first.legs[first.legs.size - 1],
-  )
-  var search = Search.new(self, stop, try @first_arrival(stop, target, stay_ends, barred), barred)
-  join(first, try search.next_journey(target, stay_ends))
+  @stop_over_briefly(origin, stop, target, ready, stay, first)
 }
 
-// Returns what leaves a stop from `start` until just before `end`, unless it carries on from
-// `inbound`.
-fn Network.barred_between(self, stop: Size, start: Int, end: i128, inbound: Size) -> Set<Size> {
+// Finds the best way on after a stay that's shorter than the change time. `first` is the earliest
+// arrival at the stop. Until it could be changed from, the only way on is by the vehicle that one
+// came on, and any vehicle that one can come on will do.
+fn Network.stop_over_briefly(
+  self,
+  origin: Size,
+  stop: Size,
+  target: Size,
+  ready: Int,
+  stay: Int,
+  first: Journey,
+) -> StopoverJourney? {
+  stay_ends = first.arrives + stay
+  changed = i128(first.arrives) + @change_times.value_at(stop)
+  var inbound = Search.new(self, origin, Int(min(changed, Int.max_value())), watched: stop)
+  inbound.leave_from_each(ready)
+  ways_in = inbound.ways_to_carry_on(stop, stay)
+
+  barred = @barred_between(stop, stay_ends, changed, ways_in)
+  var onward = Search.new(self, stop, try @first_arrival(stop, target, stay_ends, barred), barred)
+  second = try onward.next_journey(target, stay_ends)
+  if @can_follow(first, second, stop) { return join(first, second) }
+  join(inbound.trace_back(ways_in[second.legs[0]]), second)
+}
+
+// Returns the connections with which a vehicle carries on from a stop, after waiting there for a
+// whole stay. Each has the step that came in on that vehicle.
+fn Search.ways_to_carry_on(self, stop: Size, stay: Int) -> Map<Size, Size> {
+  var ways_in = Map<Size, Size>()
+  for at, step in @steps {
+    if step.stop == stop
+        and @network.next_in_run(step.connection) is some(next)
+        and @network.connections[next].departs >= i128(step.arrives) + stay {
+      ways_in[next] = at
+    }
+  }
+
+  ways_in
+}
+
+// Returns what leaves a stop from `start` until just before `end`, and has no way in.
+fn Network.barred_between(
+  self,
+  stop: Size,
+  start: Int,
+  end: i128,
+  ways_in: Map<Size, Size>,
+) -> Set<Size> {
   board = @boards[stop][..]
   var barred = Set<Size>()
   for departure in board[first_leaving_from(board, start, none)..] {
     if departure.departs >= end { break }
-    if not @is_next_in_run(inbound, departure.connection) { barred.add(departure.connection) }
+    if not ways_in.has(departure.connection) { barred.add(departure.connection) }
   }
 
   barred

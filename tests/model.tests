@@ -1,6 +1,6 @@
 // Compares each query with a model that lists every journey in a small network. The model is
 // written from the spec, and calls nothing in the package.
-import journeys { Connection, Journey, Network }
+import journeys { Connection, Journey, Network, StopoverJourney }
 import random
 
 const node_count = 4
@@ -271,4 +271,126 @@ test "listing a run never makes an arrival later, or a node unreachable" (seed: 
       }
     }
   }
+}
+
+// Whether one trip can be taken after another, with a whole stay in between.
+fn World.fits_after(self, first: Trip, second: Trip, stay: Int) -> Bool {
+  wait = i128(second.departs) - first.arrives
+  wait >= stay
+    and (wait >= @change_times[first.to] or @is_very_next(first.last_leg(), second.legs[0]))
+}
+
+// Runs a check for each stopover and destination that may follow an origin.
+fn for_stopovers<E>(from: Int, check: fn(Int, Int) fails E) {
+  for via in 0..node_count {
+    for to in 0..node_count {
+      if via != from and via != to { check(via, to) }
+    }
+  }
+}
+
+// These are shorter than some change times, and longer than others.
+const stays = [0, 1, 2, 3, Int.max_value() - 1, Int.max_value()]
+
+fn earliest(trips: [Trip], ready: i128) -> Trip? {
+  trips.filter(trip => trip.departs >= ready).min_by(trip => (trip.arrives, -i128(trip.departs)))
+}
+
+// Returns the two trips that an answer is made of. There may be several ways to split it.
+fn splits(found: StopoverJourney, firsts: [Trip], seconds: [Trip]) -> List<(Trip, Trip)> {
+  Journey { departs, arrives, legs } = found.journey
+  ins = firsts.filter(trip => (trip.departs, trip.arrives) == (departs, found.arrives_at_stopover))
+  outs = seconds.filter(trip => (trip.departs, trip.arrives) == (found.leaves_stopover, arrives))
+  ins.flat_map(a => outs.filter(b => a.legs + b.legs == legs).map(b => (a, b)))
+}
+
+// Whether none of some other trips has the same times and fewer changes.
+fn Trip.has_fewest_changes(self, others: [Trip]) -> Bool {
+  others.all(other => {
+    (other.departs, other.arrives) != (@departs, @arrives) or other.changes >= @changes
+  })
+}
+
+fn World.expect_stopover(
+  self,
+  answer: StopoverJourney?,
+  firsts: [Trip],
+  seconds: [Trip],
+  stay: Int,
+) {
+  catchable = seconds.filter(second => firsts.any(first => @fits_after(first, second, stay)))
+  best = earliest(catchable, Int.min_value())
+  expect (answer is none) == (best is none)
+  found = answer else return
+  expect (found.leaves_stopover, found.journey.arrives) == (best?.departs, best?.arrives)
+
+  // The first half is the earliest arrival, or else it's the only way to catch the second.
+  soonest = earliest(firsts, Int.min_value()) else panic("there's a first half")
+  expect splits(found, firsts, seconds).any(((first, second)) => {
+    same_vehicle = firsts.filter(trip => trip.last_leg() == first.last_leg())
+    rivals = if second.departs >= i128(soonest.arrives) + @change_times[soonest.to] {
+      firsts
+    } else {
+      same_vehicle
+    }
+
+    @fits_after(first, second, stay)
+      and earliest(rivals, Int.min_value()) is some(rival)
+      and (first.departs, first.arrives) == (rival.departs, rival.arrives)
+      and first.has_fewest_changes(rivals)
+      and second.has_fewest_changes(catchable)
+  })
+}
+
+// Does as `in_worlds`, and adds worlds whose change times are long, so that many stays are shorter.
+fn in_stopover_worlds<E>(seed: u64, check: fn(World, Network<Int>, Int) fails E) {
+  in_worlds(seed, (world, network, from) => check(world, network, from))
+  for offset in 4..12 {
+    var world = make_world_with_runs(seed +% u64(offset) *% 1_000_003)
+    for node in 0..node_count { world.change_times[node] = node + 2 }
+    network = world.network()
+    for from in 0..node_count { check(world, network, from) }
+  }
+}
+
+test "stop_over agrees with the model" (seed: u64) {
+  in_stopover_worlds(seed, (world, network, from) => for_stopovers(from, (via, to) => {
+    (trips, seconds) = (world.trips_between(from, via), world.trips_between(via, to))
+    for ready in world.times {
+      firsts = trips.filter(trip => trip.departs >= ready)
+      for stay in stays {
+        world.expect_stopover(network.stop_over(from, via, to, ready, stay), firsts, seconds, stay)
+      }
+    }
+  }))
+}
+
+test "stop_over is two earliest arrivals, whenever the second can be caught" (seed: u64) {
+  in_stopover_worlds(seed, (world, network, from) => for_stopovers(from, (via, to) => {
+    for ready in world.times {
+      first = network.earliest_arrival(from, via, ready) else continue
+      for stay in stays {
+        stay_ends = first.arrives.checked_add(stay) else continue
+        second = network.earliest_arrival(via, to, stay_ends) else continue
+        if i128(second.departs) - first.arrives >= world.change_times[via]
+            or world.is_very_next(first.legs[first.legs.size - 1], second.legs[0]) {
+          expect network.stop_over(from, via, to, ready, stay)?.journey.legs
+            == first.legs + second.legs
+        }
+      }
+    }
+  }))
+}
+
+test "neither a longer stay nor being ready later gets one past a stopover earlier" (seed: u64) {
+  in_stopover_worlds(seed, (world, network, from) => for_stopovers(from, (via, to) => {
+    // Having no way there counts as arriving after the largest time.
+    arrivals = world.times.map(ready => stays[..].map(stay => {
+      found = network.stop_over(from, via, to, ready, stay) else return i128.max_value()
+      i128(found.journey.arrives)
+    }))
+
+    expect arrivals.all(by_stay => by_stay.is_sorted())
+    for at in 0..stays.size { expect arrivals.map(by_stay => by_stay[at]).is_sorted() }
+  }))
 }

@@ -154,3 +154,18 @@ test "one can stay aboard through a call at the stopover that's too soon to chan
   expect plan(network, "B", "C", 1) == "0 to 20 by [0, 1, 2, 3], ashore 10 to 11"
   expect plan(network, "B", "C", 2) == "none"
 }
+
+test "being ready sooner doesn't lose a later vehicle that carries on" {
+  connections: List<Connection<Text>> = [
+    sailing("A", "B", 0, 10),
+    sailing("A", "B", 1, 12),
+    sailing("B", "C", 13, 20),
+    sailing("B", "C", 15, 30),
+  ]
+
+  network = timetable(connections, [[1, 2]])
+  expect plan(network, "B", "C", 1, ready: each(0, 1)) == "1 to 20 by [1, 2], ashore 12 to 13"
+
+  // That vehicle only waits for 1, although it leaves 3 after the earliest arrival.
+  expect plan(network, "B", "C", 2) == "0 to 30 by [0, 3], ashore 10 to 15"
+}
