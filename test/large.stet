@@ -129,6 +129,17 @@ fn change_times(count: Size, time_at: fn(Int) -> Int) -> Map<Int, Int> {
   Map.of_pairs(List.filled_by(count, node => (Int(node), time_at(node))))
 }
 
+// Goes out and back, with an hour's stay.
+fn try_day_trip(network: Network<Int>, limit: Duration, home: Int, via: Int, ready: Int) {
+  (first, second) = timed("two earliest arrivals", limit, () => {
+    out = network.earliest_arrival(home, via, ready) else panic("there's a way out")
+    (out, network.earliest_arrival(via, home, out.arrives + 3600) else panic("there's a way back"))
+  })
+
+  long = timed("stop_over", limit, () => network.stop_over(home, via, home, ready, 3600))
+  confirm(long?.journey.legs == first.legs + second.legs, "stop_over")
+}
+
 fn try_city(take connections: List<Connection<Int>>, take runs: List<List<Int>>) {
   Console.print(
     "A city of {side * side} stops, {connections.size} connections and {runs.size} runs"
@@ -149,6 +160,7 @@ fn try_city(take connections: List<Connection<Int>>, take runs: List<List<Int>>)
   confirm(early?.arrives == plain[to], "earliest_arrival")
   late = timed("latest_departure", limit, () => network.latest_departure(from, to, plain[to]))
   confirm(late == early, "latest_departure")
+  try_day_trip(network, limit, from, to, ready)
 
   // A bus that sets out late in the day still calls at its stops after the day's end.
   profile = timed("profile", limit, () => network.profile(from, to, 0, 2 * day))
@@ -253,6 +265,32 @@ fn try_feeders() {
   confirm(profile.size == 1 and profile[0].legs == [2 * count - 1, count - 1], "the last feeder")
 }
 
+// No vehicle can be changed onto, and the fastest can't be reached at all. A query that searched
+// again for each vehicle, or listed the legs that lead to each, would take minutes.
+fn try_crowded_stopover() {
+  count = 200_000
+  Console.print(
+    "A run of {count} connections, then as many vehicles that call briefly at a stopover"
+  )
+  (hub, via, to) = (count, count + 1, count + 2)
+  var connections =
+    List.filled_by(count, i => Connection<Int> { from: i, to: i + 1, departs: 0, arrives: 0 })
+  var runs: List<List<Int>> = [List.filled_by(count, i => Int(i))]
+  for i in 0..count {
+    runs.push([connections.size, connections.size + 1])
+    connections.push(Connection { from: hub, to: via, departs: i, arrives: i })
+    connections.push(Connection { from: via, to, departs: i + 1, arrives: 3 * count - i })
+  }
+
+  connections.push(Connection { from: via, to, departs: 1, arrives: 1 })
+  changes = change_times(count + 3, node => if node == via { Int.max_value() } else { 0 })
+  (network, limit) = build(changes, connections, runs)
+  answer = timed("stop_over", limit, () => network.stop_over(0, via, to, 0, 1))
+  found = answer else panic("each vehicle goes there")
+  confirm(found.journey.arrives == 2 * count + 1, "the last vehicle")
+  confirm(found.leaves_stopover == count and network.changes(found.journey) == 1, "its call")
+}
+
 // A query about a short time would be hundreds of times slower if it read the rest of the
 // timetable.
 fn try_long_timetable(are_runs_listed: Bool) {
@@ -280,6 +318,7 @@ fn try_long_timetable(are_runs_listed: Bool) {
     confirm(network.quickest(0, stops, departs, arrives) == journey, "the run's quickest journey")
     confirm(network.profile(0, stops, departs, arrives) == [journey], "the run's profile")
     confirm(network.reachable(0, departs, arrives).size == stops + 1, "the run's stops")
+    confirm(network.stop_over(0, 1, stops, departs, 0)?.journey == journey, "the run's stopover")
     if Clock.monotonic() - start > limit { panic("that was too slow") }
   }
 
@@ -297,5 +336,6 @@ fn main() {
   try_busy_hub()
   for change_time in [5, 0] { try_long_run(change_time) }
   try_feeders()
+  try_crowded_stopover()
   for are_runs_listed in [false, true] { try_long_timetable(are_runs_listed) }
 }
