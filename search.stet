@@ -12,9 +12,9 @@ type Search<Node: Key + Copy + Owned> {
   origin: Size,
   // Connections that arrive after this are ignored.
   deadline: Int,
-  // These connections are treated as if they were marked "no boarding".
+  // No journey may begin with one of these. They all have to leave too soon to be changed onto.
   barred: read Set<Size>,
-  // At this stop, every arrival gets a step, even if it isn't the earliest.
+  // This stop is never given a best arrival, so every arrival there gets a step.
   watched: Size?,
   // The journeys that leave the origin at this time or later have been searched.
   ready: i128,
@@ -346,16 +346,13 @@ fn Search.get_on(edit self, departure: Departure, slot: Size?, previous: Size?) 
   Departure { connection, to, departs: _, arrives } = departure
   proof slot_is_true(@network, connection)
   @seen = proof_only(@seen + [connection])
-  if arrives > @deadline or not @may_board(connection) { return }
+  if arrives > @deadline or not @network.can_board(connection) { return }
+  if previous is none and @barred.has(connection) { return }
   if slot is some(first) {
     @ride_from(first, previous)
   } else {
     @arrive(connection, connection, to, arrives, previous)
   }
-}
-
-fn Search.may_board(self, connection: Size) -> Bool {
-  @network.can_board(connection) and not @barred.has(connection)
 }
 
 // Gets on a run and stays aboard, as far as the deadline or the part that was taken before.
@@ -388,8 +385,7 @@ fn Search.ride_from(edit self, first: Size, previous: Size?) {
   }
 }
 
-// Ends a ride at a stop, if that's allowed, and the stop is watched or it's the earliest arrival
-// there so far.
+// Ends a ride at a stop, if that's allowed and the stop has no best arrival that's as early.
 fn Search.arrive(
   edit self,
   boarded: Size,
@@ -413,10 +409,9 @@ fn Search.arrive(
 
   @taken = proof_only(@taken + [connection])
   proof pigeonhole_in_range(@taken, each => each, 0, @network.connections.size)
-  is_beaten = @best[stop] is some(best) and best.arrives <= arrives
-  if is_beaten and @watched != stop { return }
+  if @best[stop] is some(best) and best.arrives <= arrives { return }
   if not @network.can_get_off(connection) { return }
-  if not is_beaten { @best[stop] = Best { arrives, step: @steps.size } }
+  if @watched != stop { @best[stop] = Best { arrives, step: @steps.size } }
   spec legs = @legs_after(previous, boarded, connection)
   spec rides = if previous is some(before) { @steps[before].rides + 1 } else { 1 }
   @steps.push(Step {
