@@ -1,5 +1,5 @@
 # journeys
-A Stet package for networks whose links are only open at given times, like ferry sailings or radio windows between satellites. You list the connections, the time needed to change at each node and, if you like, which connections each vehicle makes. It finds earliest arrivals, latest departures, quickest journeys, profiles of the worthwhile departures, and what can be reached.
+A Stet package for networks whose links are only open at given times, like ferry sailings or radio windows between satellites. You list the connections, the time needed to change at each node and, if you like, which connections each vehicle makes. It finds earliest arrivals, latest departures, quickest journeys, profiles of the worthwhile departures, journeys with a stopover, and what can be reached.
 
 Add it with `stet add DIR scope/journeys`, where DIR is this folder and the scope is your choice. Your code that calls it can say `must only panic explicitly`, but not `must not panic` or `must terminate`: your release doesn't manage to repeat those two proofs.
 
@@ -53,6 +53,29 @@ Changes: 1
 Oban at 510, Coll at 680, by [0, 1]
 Coll at 700, Tiree at 755, by [2]
 ```
+To have some time ashore, stop over on the way:
+
+```stet
+import scope/journeys { Connection, Network }
+
+fn main() {
+  change_times = Map<Text, Int>.of_pairs([("Oban", 20), ("Mull", 15)])
+  network = Network.new(change_times, [
+    Connection { from: "Oban", to: "Mull", departs: 510, arrives: 560 },
+    Connection { from: "Mull", to: "Oban", departs: 600, arrives: 650 },  // Cuts the stay short.
+    Connection { from: "Mull", to: "Oban", departs: 720, arrives: 770 },
+  ])
+
+  // A day trip, with two hours on Mull.
+  trip = network.stop_over("Oban", "Mull", "Oban", 480, 120) else return Console.print("No way")
+  Console.print("On Mull from {trip.arrives_at_stopover} to {trip.leaves_stopover}")
+  Console.print("Back at {trip.journey.arrives}, by {trip.journey.legs}")
+}
+```
+```text
+On Mull from 560 to 720
+Back at 770, by [0, 2]
+```
 demo/main.stet is a longer program that uses every query.
 
 | Query | What it returns |
@@ -62,6 +85,7 @@ demo/main.stet is a longer program that uses every query.
 | `quickest(from, to, ready, deadline)` | The journey between those times that takes the least time, or none. Of those, one that leaves first. The deadline is optional. |
 | `profile(from, to, first, last)` | A journey for each worthwhile departure from `first` to `last`, in order. |
 | `reachable(from, ready, deadline)` | A Map from each node that can be reached, including `from`, to its earliest arrival. The deadline is optional. |
+| `stop_over(from, via, to, ready, stay)` | The earliest arrival at `via`, joined to the earliest from there once the stay is over, or none. It has the `journey`, `arrives_at_stopover` and `leaves_stopover`. |
 | `rides(journey)` | The journey's rides, in order. Each has `from`, `departs`, `to`, `arrives` and `legs`, from getting on to getting off. |
 | `changes(journey)` | How many changes the journey makes. |
 
@@ -70,11 +94,12 @@ demo/main.stet is a longer program that uses every query.
 - **A run** is the connections that one vehicle makes, in order, by their positions in your list. It may be empty, and a connection that's in no run is a run by itself. Going to the very next connection in a run is staying aboard. Any other step is a change, even within one run.
 - **Marks.** `with_runs` also takes `no_boarding` and `no_getting_off`, which are optional lists of positions. A journey can't begin with or change onto one of the first, and can't end with or change from one of the second. You can stay aboard through either. `can_board(position)` and `can_get_off(position)` read them back.
 - **A change time** applies to each change, but not at a journey's start or end. You can wait at a node for as long as you like.
-- **A journey** has `departs`, `arrives`, `duration()` and `legs`. Each leg is a position in your list of connections, so you can look up your own data by it, such as the vessel. Of journeys with the same times, you get one with the fewest changes.
+- **A journey** has `departs`, `arrives`, `duration()` and `legs`. Each leg is a position in your list of connections, so you can look up your own data by it, such as the vessel. Of journeys with the same times, you get one with the fewest changes. With a stopover, that goes for each half.
+- **A stopover** gets off and on again, so the marks apply there. The stay counts toward the change time. If it's shorter than that, the earliest way on may leave too soon to be caught. Then you get the two halves that arrive first, of those that give you your stay and can be caught: by waiting out the change time, or by carrying on with the same vehicle, even one that isn't the first to get there. A stay that would end after the largest time has no journey.
 - **A journey is worthwhile** unless another leaves no earlier and arrives sooner, or leaves later and arrives no later. That one may leave after the period.
-- **Failures.** `Network.new` fails with `InvalidNetwork` if a change time is negative, or a connection arrives before it departs or names a node with no change time. So does `Network.with_runs`. That also fails with `InvalidRun`, which names the run and the connection, if a position isn't in your list or appears twice, or a connection doesn't leave from where the one before it arrives, or leaves before it arrives. It fails with `InvalidMark` if a mark's position isn't in your list. A query fails with `UnknownNode` if it names a node that isn't in the network, and `rides` and `changes` fail with `UnknownLeg` if a leg isn't.
+- **Failures.** `Network.new` fails with `InvalidNetwork` if a change time is negative, or a connection arrives before it departs or names a node with no change time. So does `Network.with_runs`. That also fails with `InvalidRun`, which names the run and the connection, if a position isn't in your list or appears twice, or a connection doesn't leave from where the one before it arrives, or leaves before it arrives. It fails with `InvalidMark` if a mark's position isn't in your list. A query fails with `UnknownNode` if it names a node that isn't in the network, and `rides` and `changes` fail with `UnknownLeg` if a leg isn't. Otherwise `stop_over` fails with `InvalidStopover` if the stay is negative, or `via` is `from` or `to`.
 
-A search takes each connection at most once, and one search lists a whole profile. `earliest_arrival` and `profile` first make more of them to find out how far ahead to look, doubling that each time, so up to about 20 for a million connections. With 10,000 stops and 2.9 million connections in a day, building took about 0.2 s, an earliest arrival 25 ms, all that's reachable 25 ms, and a whole day's profile 0.1 s. With runs of 2 or of 99 connections, those were 0.5 s, 20 ms, 60 to 120 ms and 0.35 s (test/large.stet).
+A search takes each connection at most once, and one search lists a whole profile. `earliest_arrival`, `profile` and each half of `stop_over` first make more of them to find out how far ahead to look, doubling that each time, so up to about 20 for a million connections. With 10,000 stops and 2.9 million connections in a day, building took about 0.2 s, an earliest arrival 25 ms, all that's reachable 25 ms, and a whole day's profile 0.1 s. With runs of 2 or of 99 connections, those were 0.5 s, 20 ms, 60 to 120 ms and 0.35 s (test/large.stet). A stopover takes as long as its two earliest arrivals. If the second can't be caught, it took up to twice that, and it then searches as far ahead as the change time at the stopover.
 
 ## What's proved
 These hold for every network and every time, up to the ends of Int's range. rules.stet defines a journey, the claims are on the functions in journeys.stet, network.stet, runs.stet and rides.stet, and proved.stet has the laws that compare two queries.

@@ -79,5 +79,14 @@ fn main() {
     Console.print("  {port} at {clock(arrives)}")
   }
 
+  Console.print("To Iona with an hour on Mull, if ready at 06:00:")
+  trip = network.stop_over("Oban", "Mull", "Iona", at(6, 0), 60)
+  print_journey(network, trip?.journey)
+  if trip is some(found) {
+    Console.print(
+      "  Ashore from {clock(found.arrives_at_stopover)} to {clock(found.leaves_stopover)}"
+    )
+  }
+
   print_rides(buses(), "Craignure", "Iona")
 }

@@ -19,6 +19,9 @@ test "the demo plans the morning" {
     "  Oban at 07:30",
     "  Mull at 09:20",
     "  Iona at 10:40",
+    "To Iona with an hour on Mull, if ready at 06:00:",
+    "  Oban 07:00 to Mull 07:50, then Mull 09:30 to Iona 10:10 (190 min)",
+    "  Ashore from 07:50 to 09:30",
     "From Craignure to Iona, with 1 change:",
     "  On at Craignure 08:00, off at Fionnphort 09:10",
     "  On at Fionnphort 09:20, off at Iona 09:30",

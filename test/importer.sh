@@ -20,7 +20,7 @@ stet new "$work/app" tool empty
 cd "$work/app"
 stet add "$package" scope/journeys
 
-for example in 1 2; do
+for example in 1 2 3; do
   echo "README.md's example $example"
   readme_block stet $example > src/main.stet
   stet release
@@ -62,8 +62,22 @@ fn stays_aboard<Node: Key + Copy + Owned>(a: Node, b: Node) -> Bool {
   network.changes(journey) == 0 and network.rides(journey).map(ride => ride.legs) == [[0, 1]]
 }
 
+fn stops_over<Node: Key + Copy + Owned>(a: Node, b: Node) -> Bool {
+  times = Map<Node, Int>.of_pairs([(a, 0), (b, 5)])
+  network = Network.new(times, [
+    Connection { from: a, to: b, departs: 1, arrives: 3 },
+    Connection { from: b, to: a, departs: 4, arrives: 6 },
+    Connection { from: b, to: a, departs: 8, arrives: 9 },
+  ])
+
+  network.stop_over(a, b, a, 0, 1)?.journey == Journey { departs: 1, arrives: 9, legs: [0, 2] }
+}
+
 fn use_everything<Node: Key + Copy + Owned>(a: Node, b: Node) {
-  is_right = (has_right_answers(a, b) and stays_aboard(a, b)) catch _ { panic("a valid call failed") }
+  is_right = (has_right_answers(a, b) and stays_aboard(a, b) and stops_over(a, b)) catch _ {
+    panic("a valid call failed")
+  }
+
   if not is_right { panic("wrong answer") }
 }
 
