@@ -5,7 +5,7 @@
 pub module
 
 part network, runs, rides, stopover, rules, search
-part proofs/runs, proofs/search, proofs/changes, proofs/work
+part proofs/runs, proofs/search, proofs/changes, proofs/work, proofs/stopover
 
 import ./slot_set { SlotSet }
 

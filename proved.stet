@@ -22,6 +22,33 @@ pub proof fn later_is_never_earlier<Node: Key + Copy + Owned>(
   }
 }
 
+// Neither a longer stay nor being ready later gets one past a stopover earlier, or gives a way
+// where there was none.
+pub proof fn longer_is_never_earlier<Node: Key + Copy + Owned>(
+  network: Network<Node>,
+  from: Node,
+  via: Node,
+  to: Node,
+  early: Int,
+  late: Int,
+  short: Int,
+  long: Int,
+) {
+  require early <= late, 0 <= short <= long
+  claim if network.stop_over(from, via, to, late, long) returns some(second) {
+    network.stop_over(from, via, to, early, short) is some(first)
+      and first.journey.arrives <= second.journey.arrives
+  }
+
+  prove every first: Journey {
+    every second: Journey {
+      if network.are_halves(from, via, to, late, long, first, second) {
+        network.are_halves(from, via, to, early, short, first, second)
+      }
+    }
+  }
+}
+
 // Whoever is ready by the latest departure makes the deadline, and nobody else does.
 pub proof fn latest_departure_is_the_last_chance<Node: Key + Copy + Owned>(
   network: Network<Node>,
@@ -70,9 +97,11 @@ pub proof fn a_run_never_hurts<Node: Key + Copy + Owned>(
   more: Network<Node>,
   fewer: Network<Node>,
   from: Node,
+  via: Node,
   to: Node,
   ready: Int,
   deadline: Int,
+  stay: Int,
 ) {
   require has_more_runs(more, fewer)
   claim if fewer.earliest_arrival(from, to, ready) returns some(before) {
@@ -84,6 +113,11 @@ pub proof fn a_run_never_hurts<Node: Key + Copy + Owned>(
     more.reachable(from, ready, deadline).get(to) is some(after) and after <= before
   }
 
+  claim if fewer.stop_over(from, via, to, ready, stay) returns some(before) {
+    more.stop_over(from, via, to, ready, stay) is some(after)
+      and after.journey.arrives <= before.journey.arrives
+  }
+
   prove every earlier: Size {
     every later: Size {
       if fewer.stays_aboard(earlier, later) { more.stays_aboard(earlier, later) }
@@ -92,6 +126,14 @@ pub proof fn a_run_never_hurts<Node: Key + Copy + Owned>(
 
   prove every journey: Journey {
     if fewer.is_journey(from, to, journey) { more.is_journey(from, to, journey) }
+  }
+
+  prove every first: Journey {
+    every second: Journey {
+      if fewer.are_halves(from, via, to, ready, stay, first, second) {
+        more.are_halves(from, via, to, ready, stay, first, second)
+      }
+    }
   }
 }
 
@@ -104,13 +146,15 @@ fn use_everything<Node: Key + Copy + Owned>(given: Network<Node>, from: Node, to
   _ = network.profile(from, to, time, time)
   _ = network.quickest(from, to, time)
   _ = network.reachable(from, time)
+  _ = network.stop_over(from, to, from, time, time)
   with_runs = Network.with_runs(given.change_times, given.connections, given.runs, [time], [time])
   _ = with_runs.changes(Journey { departs: time, arrives: time, legs: [] })
 
   // These steps prove nothing here. They only have the laws above proved for this kind of node.
   proof {
     later_is_never_earlier(network, from, to, time, time)
-    a_run_never_hurts(network, network, from, to, time, time)
+    longer_is_never_earlier(network, from, to, from, time, time, 0, 0)
+    a_run_never_hurts(network, network, from, to, to, time, time, time)
     profile_omits_the_overtaken(network, to, to, 0, 0, Journey { departs: 0, arrives: 0, legs: [] })
     if network.change_times.has(to) { latest_departure_is_the_last_chance(network, to, to, 0, 0) }
   }

@@ -100,6 +100,10 @@ fn Network.is_next_in_run(self, earlier: Size, later: Size) -> Bool {
 }
 
 fn Network.next_in_run(self, earlier: Size) -> Size? {
+  claim every later: Size { @stays_aboard(earlier, later) == (result == later) } by {
+    staying_is_the_next_slot(self, earlier, later)
+  }
+
   slot = try @slot_of(earlier)
   next = try @hops.get(slot + 1)
   if next.run == @hops[slot].run { next.connection } else { none }

@@ -92,6 +92,67 @@ pub spec fn Network.has_fewest_legs(self, from: Node, to: Node, journey: Journey
   }
 }
 
+// Whether one journey can be caught after another, by a change or by carrying on with its vehicle.
+pub spec fn Network.leads_to(self, first: Journey, second: Journey) -> Bool {
+  last = first.legs.last() else return false
+  next = second.legs.first() else return false
+  @stays_aboard(last, next) or @can_change(last, next)
+}
+
+// Whether two journeys could be taken one after the other, with a whole stay in between.
+pub spec fn Network.are_halves(
+  self,
+  from: Node,
+  via: Node,
+  to: Node,
+  ready: Int,
+  stay: Int,
+  first: Journey,
+  second: Journey,
+) -> Bool {
+  @is_journey(from, via, first)
+    and @is_journey(via, to, second)
+    and first.departs >= ready
+    and second.departs >= first.arrives + stay
+    and @leads_to(first, second)
+}
+
+// Whether a journey with a stopover has the legs and the times of two halves.
+pub spec fn StopoverJourney.is_made_of(self, first: Journey, second: Journey) -> Bool {
+  @journey.legs == first.legs + second.legs
+    and @journey.departs == first.departs
+    and @arrives_at_stopover == first.arrives
+    and @leaves_stopover == second.departs
+    and @journey.arrives == second.arrives
+}
+
+// Whether an answer is two halves that arrive no later than any others, or is none because there
+// are none.
+pub spec fn Network.is_best_stopover(
+  self,
+  from: Node,
+  via: Node,
+  to: Node,
+  ready: Int,
+  stay: Int,
+  answer: StopoverJourney?,
+) -> Bool {
+  (every first: Journey {
+    every second: Journey {
+      if @are_halves(from, via, to, ready, stay, first, second) {
+        answer is some(found) and found.journey.arrives <= second.arrives
+      }
+    }
+  })
+    and if answer is some(found) {
+      any first: Journey {
+        any second: Journey {
+          @are_halves(from, via, to, ready, stay, first, second) and found.is_made_of(first, second)
+        }
+      }
+    }
+}
+
 // Whether a ride stays aboard throughout, and begins and ends where and when it says.
 pub spec fn Network.is_ride(self, ride: Ride<Node>) -> Bool {
   legs = ride.legs

@@ -61,6 +61,8 @@ fn Search.new(
   watched: Size? = none,
 ) -> Search<Node> {
   proved require origin < network.boards.size
+  proved require if watched is some(stop) { stop < network.boards.size }
+  claim identical(result.barred, barred) and result.watched == watched
   claim result.is_settled() and identical(result.network, network)
   claim result.origin == origin and result.deadline == deadline and result.ready == deadline + 1
   claim every best in result.best { best is none }
@@ -88,13 +90,19 @@ fn Search.new(
 // reached sooner than before. So successive calls give the worthwhile journeys, latest first.
 fn Search.next_journey(edit self, target: Size, limit: Int) -> Journey? {
   proved require @is_settled() and target < @best.size and target != @origin
+  proved require @watched is none and @network.leave_too_soon(@barred, limit)
   claim @is_settled() and @has_same_goal(old self)
-  claim if result is some(journey) {
+  claim if @barred.is_empty() and result is some(journey) {
     @network.is_worthwhile(
       @network.change_times.key_at(@origin),
       @network.change_times.key_at(target),
       journey,
     )
+  }
+
+  claim if result is some(journey) {
+    @network.links(@origin, target, journey)
+      and not @barred.has(journey.legs[0])
       and limit <= journey.departs < old @ready
       and @ready == journey.departs
       and journey.arrives < (old self).bound(target)
@@ -103,13 +111,14 @@ fn Search.next_journey(edit self, target: Size, limit: Int) -> Journey? {
 
   claim every other: Journey {
     if @network.links(@origin, target, other)
+        and not @barred.has(other.legs[0])
         and other.departs >= limit
         and other.arrives < (old self).bound(target) {
       result is some(journey) and other.departs <= journey.departs
     }
   }
 
-  claim if result is some(journey) {
+  claim if @barred.is_empty() and result is some(journey) {
     @network.has_fewest_changes(
       @network.change_times.key_at(@origin),
       @network.change_times.key_at(target),
@@ -125,24 +134,37 @@ fn Search.next_journey(edit self, target: Size, limit: Int) -> Journey? {
     invariant @bound(target) == (old self).bound(target)
     decreases @ready - Int.min_value()
 
-    proof nothing_is_missed(self, target)
+    proof nothing_is_missed(self, target, limit)
     spec earlier = self
     @leave_from(departs)
     if @best[target] is some(best) and some(best.arrives) != before {
-      proof nothing_is_missed(self, target)
+      proof nothing_is_missed(self, target, limit)
       proof best_has_fewest_changes(self, earlier.steps.size, target, best)
       return Journey { departs, arrives: best.arrives, legs: @legs_to(best.step) }
     }
   }
 
-  proof nothing_is_missed(self, target)
+  proof nothing_is_missed(self, target, limit)
   none
 }
 
 // Moves the start back through all of the origin's departures, as far as `limit`. So each step is
 // found from the last departure that leads to it.
 fn Search.leave_from_each(edit self, limit: Int) {
-  while @previous_departure() is some(departs) and departs >= limit { @leave_from(departs) }
+  proved require @is_settled() and limit <= @ready
+  claim @is_settled() and @has_same_goal(old self) and limit <= @ready
+  claim every connection in @network.connections {
+    if @network.is_at(connection.from, @origin) and connection.departs >= limit {
+      connection.departs >= @ready
+    }
+  }
+
+  while @previous_departure() is some(departs) and departs >= limit {
+    invariant @is_settled() and @has_same_goal(old self) and limit <= @ready
+    decreases @ready - Int.min_value()
+
+    @leave_from(departs)
+  }
 }
 
 // Returns the last time that something leaves the origin, before the times that have been searched.
@@ -165,6 +187,9 @@ fn Search.previous_departure(self) -> Int? {
 
 // Returns the journey from the origin to a step.
 fn Search.trace_back(self, last: Size) -> Journey {
+  proved require @is_sound() and last < @steps.size
+  claim result == @journey_to(last)
+
   legs = @legs_to(last)
   Journey { departs: @network.connections[legs[0]].departs, arrives: @steps[last].arrives, legs }
 }
@@ -336,7 +361,7 @@ fn Search.get_on(edit self, departure: Departure, slot: Size?, previous: Size?) 
   proved require slot == @network.slot_of(departure.connection)
     and not @seen.has(departure.connection)
   proved require if @network.can_board(departure.connection) {
-    @can_catch(departure.connection, previous)
+    is_catchable(@network, @origin, @ready, @steps, departure.connection, previous)
   }
 
   claim @is_sound() and @takes_each_once() and @rides_to_the_end()
@@ -488,7 +513,8 @@ fn Network.first_arrival(
   barred: Set<Size> = nothing_barred,
 ) -> Int? {
   proved require origin < @boards.size and target < @boards.size
-  claim @is_first_arrival(origin, target, ready, Int.max_value(), result)
+  proved require @leave_too_soon(barred, ready)
+  claim @is_first_arrival(origin, target, ready, Int.max_value(), barred, result)
 
   ahead = @departure_times[@departure_times.partition_point(time => time < ready)..]
 
@@ -512,7 +538,8 @@ fn Network.arrival_by(
   barred: Set<Size>,
 ) -> Int? {
   proved require origin < @boards.size and target < @boards.size
-  claim @is_first_arrival(origin, target, ready, deadline, result)
+  proved require @leave_too_soon(barred, ready)
+  claim @is_first_arrival(origin, target, ready, deadline, barred, result)
 
   proof time_runs_forward(self, @change_times.key_at(origin), @change_times.key_at(target))
   if deadline < ready { return none }

@@ -29,13 +29,50 @@ pub fn Network.stop_over(
   ready: Int,
   stay: Int,
 ) -> StopoverJourney? fails UnknownNode<Node> | InvalidStopover {
+  spec are_listed = @change_times.has(from) and @change_times.has(via) and @change_times.has(to)
+  claim succeeds == (are_listed and stay >= 0 and via != from and via != to)
+  claim if fails UnknownNode { node } {
+    not are_listed
+      and node
+        == if not @change_times.has(from) {
+          from
+        } else if not @change_times.has(via) {
+          via
+        } else {
+          to
+        }
+  }
+
+  claim if fails :negative_stay { are_listed and stay < 0 }
+  claim if fails :at_start { are_listed and stay >= 0 and via == from }
+  claim if fails :at_destination { are_listed and stay >= 0 and via == to }
+
+  // It's the two earliest arrivals if they join up, as they do unless the stay is short.
+  claim if succeeds
+      and @earliest_arrival(from, via, ready) returns some(first)
+      and first.arrives.checked_add(stay) is some(stay_ends)
+      and @earliest_arrival(via, to, stay_ends) returns some(second)
+      and (stay >= @change_times[via] or @leads_to(first, second)) {
+    result is some(found) and found.is_made_of(first, second)
+  }
+
+  // Nobody is sent on a connection that they'd miss, or has their stay cut short.
+  claim if succeeds and result is some(found) {
+    @is_journey(from, to, found.journey)
+      and found.leaves_stopover >= found.arrives_at_stopover + stay
+  }
+
+  claim if succeeds { @is_best_stopover(from, via, to, ready, stay, result) }
+
   (origin, stop, target) = (@stop_of(from), @stop_of(via), @stop_of(to))
   if stay < 0 { fail InvalidStopover.negative_stay }
   if stop == origin { fail InvalidStopover.at_start }
   if stop == target { fail InvalidStopover.at_destination }
 
   first = try @earliest_arrival(from, via, ready)
+  proof time_runs_forward(self, from, via)
   second = try @earliest_arrival(via, to, try first.arrives.checked_add(stay))
+  proof halves_make_a_journey(self, from, via, to, ready, stay)
   if @can_follow(first, second, stop) { return join(first, second) }
   @stop_over_briefly(origin, stop, target, ready, stay, first)
 }
@@ -52,6 +89,19 @@ fn Network.stop_over_briefly(
   stay: Int,
   first: Journey,
 ) -> StopoverJourney? {
+  proved require origin < @boards.size and stop < @boards.size and target < @boards.size
+  proved require stop != origin and stop != target and 0 <= stay < @change_times.value_at(stop)
+  proved require @links(origin, stop, first) and ready <= first.departs <= first.arrives
+  proved require first.arrives + stay <= Int.max_value()
+  proved require every other: Journey {
+    if @links(origin, stop, other) and other.departs >= ready { first.arrives <= other.arrives }
+  }
+
+  spec from = @change_times.key_at(origin)
+  spec via = @change_times.key_at(stop)
+  spec to = @change_times.key_at(target)
+  claim @is_best_stopover(from, via, to, ready, stay, result)
+
   stay_ends = first.arrives + stay
   changed = i128(first.arrives) + @change_times.value_at(stop)
   var inbound = Search.new(self, origin, Int(min(changed, Int.max_value())), watched: stop)
@@ -59,17 +109,62 @@ fn Network.stop_over_briefly(
   ways_in = inbound.ways_to_carry_on(stop, stay)
 
   barred = @barred_between(stop, stay_ends, changed, ways_in)
+
+  // No second half that could be caught is barred.
+  proof every_arrival_is_watched(inbound, stop)
+  prove every a: Journey {
+    every b: Journey {
+      if @are_halves(from, via, to, ready, stay, a, b) {
+        @links(stop, target, b) and b.departs >= stay_ends and not barred.has(b.legs[0])
+      }
+    }
+  } by {
+    prove @links(origin, stop, a) and first.arrives <= a.arrives
+    if b.departs < changed {
+      prove @stays_aboard(a.legs[a.legs.size - 1], b.legs[0])
+      prove has_step_by(inbound.steps, a.legs[a.legs.size - 1])
+      prove ways_in.has(b.legs[0])
+    }
+  }
+
   var onward = Search.new(self, stop, try @first_arrival(stop, target, stay_ends, barred), barred)
   second = try onward.next_journey(target, stay_ends)
-  if @can_follow(first, second, stop) { return join(first, second) }
-  join(inbound.trace_back(ways_in[second.legs[0]]), second)
+  half = if @can_follow(first, second, stop) {
+    first
+  } else {
+    inbound.trace_back(ways_in[second.legs[0]])
+  }
+
+  prove @are_halves(from, via, to, ready, stay, half, second)
+  join(half, second)
 }
 
 // Returns the connections with which a vehicle carries on from a stop, after waiting there for a
 // whole stay. Each has the step that came in on that vehicle.
 fn Search.ways_to_carry_on(self, stop: Size, stay: Int) -> Map<Size, Size> {
+  proved require @is_sound()
+  claim every next, at in result {
+    at < @steps.size and @network.waits_at(stop, stay, @steps[at], next)
+  }
+
+  claim every step in @steps {
+    every next: Size {
+      if @network.waits_at(stop, stay, step, next) { result.has(next) }
+    }
+  }
+
   var ways_in = Map<Size, Size>()
   for at, step in @steps {
+    invariant every next, done in ways_in {
+      done < at and @network.waits_at(stop, stay, @steps[done], next)
+    }
+
+    invariant every done in 0..at {
+      every next: Size {
+        if @network.waits_at(stop, stay, @steps[done], next) { ways_in.has(next) }
+      }
+    }
+
     if step.stop == stop
         and @network.next_in_run(step.connection) is some(next)
         and @network.connections[next].departs >= i128(step.arrives) + stay {
@@ -88,9 +183,32 @@ fn Network.barred_between(
   end: i128,
   ways_in: Map<Size, Size>,
 ) -> Set<Size> {
+  proved require stop < @boards.size
+  claim every connection in result {
+    @leaves_between(connection, stop, start, end) and not ways_in.has(connection)
+  }
+
+  claim every connection: Size {
+    if @leaves_between(connection, stop, start, end) {
+      result.has(connection) or ways_in.has(connection)
+    }
+  } by {
+    prove is_on_a_board(connection, @connections[connection], @change_times, @boards)
+  }
+
   board = @boards[stop][..]
+  first = first_leaving_from(board, start, none)
   var barred = Set<Size>()
-  for departure in board[first_leaving_from(board, start, none)..] {
+  for at in first..board.size {
+    invariant every connection in barred {
+      @leaves_between(connection, stop, start, end) and not ways_in.has(connection)
+    }
+
+    invariant every done in first..at {
+      barred.has(board[done].connection) or ways_in.has(board[done].connection)
+    }
+
+    departure = board[at]
     if departure.departs >= end { break }
     if not ways_in.has(departure.connection) { barred.add(departure.connection) }
   }
@@ -100,11 +218,15 @@ fn Network.barred_between(
 
 // Whether a journey from a stop can be caught after one that ends there.
 fn Network.can_follow(self, first: Journey, second: Journey, stop: Size) -> Bool {
+  proved require stop < @change_times.size and first.legs.size > 0 and second.legs.size > 0
+
   second.departs >= i128(first.arrives) + @change_times.value_at(stop)
     or @is_next_in_run(first.legs[first.legs.size - 1], second.legs[0])
 }
 
 fn join(first: Journey, second: Journey) -> StopoverJourney {
+  claim result.is_made_of(first, second)
+
   StopoverJourney {
     journey: Journey {
       departs: first.departs,

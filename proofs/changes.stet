@@ -32,7 +32,9 @@ spec fn Search.reaches_all_aboard(self, start: Int, first: Size, rides: Int) -> 
 // The same, for each connection that can be boarded at a stop at `ready` or later.
 spec fn Search.reaches_all_from(self, start: Int, stop: Int, ready: Int, rides: Int) -> Bool {
   0 <= stop < @network.boards.size and every departure in @network.boards[stop] {
-    if departure.departs >= ready and @network.can_board(departure.connection) {
+    if departure.departs >= ready
+        and @network.can_board(departure.connection)
+        and not @barred.has(departure.connection) {
       @reaches_all_aboard(start, departure.connection, rides)
     }
   }
@@ -132,7 +134,9 @@ proof fn what_is_taken_is_reached<Node: Key + Copy + Owned>(
   claim search.reaches_all_from(start, stop, ready, rides)
 
   prove every departure in search.network.boards[stop] {
-    if departure.departs >= ready and search.network.can_board(departure.connection) {
+    if departure.departs >= ready
+        and search.network.can_board(departure.connection)
+        and not search.barred.has(departure.connection) {
       search.reaches_all_aboard(start, departure.connection, rides)
     }
   } by {
@@ -155,7 +159,9 @@ proof fn leg_is_reached<Node: Key + Copy + Owned>(
   journey: Journey,
   leg: Int,
 ) {
-  require search.followed == search.steps.size, search.is_breadth_first(start)
+  require search.followed == search.steps.size,
+    search.is_breadth_first(start),
+    search.barred.is_empty()
   require search.network.links(search.origin, target, journey)
   require journey.departs >= search.ready, 0 <= leg < journey.legs.size
   decreases leg
@@ -190,6 +196,7 @@ proof fn leg_is_reached<Node: Key + Copy + Owned>(
     }
   }
 
+  prove not search.barred.has(later)
   prove is_on_a_board(later, network.connections[later], network.change_times, network.boards)
 }
 
@@ -203,7 +210,8 @@ proof fn best_has_fewest_changes<Node: Key + Copy + Owned>(
   require search.is_settled(), search.is_breadth_first(start)
   require 0 <= target < search.best.size, search.best[target] == some(best), best.step >= start
   claim every journey: Journey {
-    if search.network.links(search.origin, target, journey)
+    if search.barred.is_empty()
+        and search.network.links(search.origin, target, journey)
         and journey.departs >= search.ready
         and journey.arrives <= best.arrives {
       search.steps[best.step].rides <= search.network.changes_in(journey.legs) + 1

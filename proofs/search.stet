@@ -14,7 +14,9 @@ spec fn Search.is_sound(self) -> Bool {
     and (every at, step in @steps { is_real(@network, @origin, @ready, @steps, at, step) })
     and (every step in @steps { step.legs <= @taken.size })
     and (every stop, best in @best { is_recorded(@steps, @deadline, stop, best) })
-    and every at, step in @steps { is_best_or_beaten(@best, at, step) }
+    and (every at, step in @steps { @watched == step.stop or is_best_or_beaten(@best, at, step) })
+    and (every step in @steps { step.previous is not none or not @barred.has(step.boarded) })
+    and if @watched is some(stop) { stop < stops and @best[stop] is none }
 }
 
 // Whether the search has done all that it has marked as done, and none of it twice.
@@ -81,6 +83,16 @@ spec fn is_catchable<Node: Key + Copy + Owned>(
 
 spec fn Search.can_catch(self, boarded: Size, previous: Size?) -> Bool {
   is_catchable(@network, @origin, @ready, @steps, boarded, previous)
+    and (previous is not none or not @barred.has(boarded))
+}
+
+// Whether some connections all leave too soon to be changed onto, by what sets out at `ready`.
+spec fn Network.leave_too_soon(self, barred: Set<Size>, ready: Int) -> Bool {
+  every connection in barred {
+    @connections.get(connection) is some(link)
+      and @change_times.get(link.from) is some(change_time)
+      and link.departs < ready + change_time
+  }
 }
 
 spec fn Network.ends_at(self, connection: Size, stop: Int, arrives: Int) -> Bool {
@@ -89,7 +101,13 @@ spec fn Network.ends_at(self, connection: Size, stop: Int, arrives: Int) -> Bool
 
 // Whether the search has done as well as getting off a connection would, if that's allowed.
 spec fn Search.has_arrived(self, connection: Size, stop: Int, arrives: Int) -> Bool {
-  not @network.can_get_off(connection) or @bound(stop) <= arrives
+  not @network.can_get_off(connection)
+    or @bound(stop) <= arrives
+    or (@watched is some(watched) and watched == stop and has_step_by(@steps, connection))
+}
+
+spec fn has_step_by(steps: [Step], connection: Size) -> Bool {
+  any step in steps { step.connection == connection }
 }
 
 spec fn Search.has_arrived_by(self, hop: Hop) -> Bool {
@@ -122,6 +140,7 @@ spec fn Search.has_taken(self, connection: Size, stop: Int, arrives: Int) -> Boo
 
 spec fn Search.has_boarded(self, departure: Departure) -> Bool {
   not @network.can_board(departure.connection)
+    or @barred.has(departure.connection)
     or @has_taken(departure.connection, departure.to, departure.arrives)
 }
 
@@ -184,7 +203,11 @@ spec fn Search.bound(self, stop: Int) -> Int {
 }
 
 spec fn Search.has_same_goal(self, other: Search<Node>) -> Bool {
-  identical(@network, other.network) and @origin == other.origin and @deadline == other.deadline
+  identical(@network, other.network)
+    and @origin == other.origin
+    and @deadline == other.deadline
+    and identical(@barred, other.barred)
+    and @watched == other.watched
 }
 
 spec fn Network.is_at(self, node: Node, stop: Int) -> Bool {
@@ -208,6 +231,8 @@ proof fn leg_is_covered<Node: Key + Copy + Owned>(
 ) {
   require search.is_settled(), search.network.links(search.origin, target, journey)
   require journey.departs >= search.ready, 0 <= leg < journey.legs.size
+  require not search.barred.has(journey.legs[0])
+  require search.network.leave_too_soon(search.barred, journey.departs)
   decreases leg
   claim search.network.connections.get(journey.legs[leg]) is some(connection)
     and search.network.change_times.position(connection.to) is some(stop)
@@ -226,6 +251,14 @@ proof fn leg_is_covered<Node: Key + Copy + Owned>(
     }
 
     prove network.can_change(journey.legs[leg - 1], journey.legs[leg])
+    leg_is_after_departure(
+      network,
+      network.change_times.key_at(search.origin),
+      network.change_times.key_at(target),
+      journey,
+      leg - 1,
+    )
+    prove not search.barred.has(journey.legs[leg])
   }
 
   connection = network.connections[journey.legs[leg]]
@@ -233,14 +266,37 @@ proof fn leg_is_covered<Node: Key + Copy + Owned>(
 }
 
 // A settled search has done at least as well as any journey that it could have taken.
-proof fn nothing_is_missed<Node: Key + Copy + Owned>(search: Search<Node>, target: Int) {
-  require search.is_settled()
+proof fn nothing_is_missed<Node: Key + Copy + Owned>(
+  search: Search<Node>,
+  target: Int,
+  limit: Int,
+) {
+  require search.is_settled(),
+    search.watched is none,
+    search.network.leave_too_soon(search.barred, limit)
   claim every journey: Journey {
-    if search.network.links(search.origin, target, journey) and journey.departs >= search.ready {
+    if search.network.links(search.origin, target, journey)
+        and journey.departs >= search.ready
+        and journey.departs >= limit
+        and not search.barred.has(journey.legs[0]) {
       search.bound(target) <= journey.arrives
     }
   } by {
     leg_is_covered(search, target, journey, journey.legs.size - 1)
+  }
+}
+
+// A settled search has a step for each connection that one could come in on at its watched stop.
+proof fn every_arrival_is_watched<Node: Key + Copy + Owned>(search: Search<Node>, stop: Size) {
+  require search.is_settled(), search.watched == stop, search.barred.is_empty()
+  claim every journey: Journey {
+    if search.network.links(search.origin, stop, journey)
+        and journey.departs >= search.ready
+        and journey.arrives <= search.deadline {
+      has_step_by(search.steps, journey.legs[journey.legs.size - 1])
+    }
+  } by {
+    leg_is_covered(search, stop, journey, journey.legs.size - 1)
   }
 }
 
@@ -270,26 +326,31 @@ proof fn time_runs_forward<Node: Key + Copy + Owned>(network: Network<Node>, fro
   }
 }
 
-// Whether `arrival` is the earliest of any journey that fits between two times, or none if none
-// does.
+// Whether `arrival` is the earliest of any journey that fits between two times and doesn't begin
+// with a barred connection, or none if none does.
 spec fn Network.is_first_arrival(
   self,
   origin: Int,
   target: Int,
   ready: Int,
   deadline: Int,
+  barred: Set<Size>,
   arrival: Int?,
 ) -> Bool {
   (every journey: Journey {
     if @links(origin, target, journey)
         and journey.departs >= ready
-        and journey.arrives <= deadline {
+        and journey.arrives <= deadline
+        and not barred.has(journey.legs[0]) {
       arrival is some(time) and time <= journey.arrives
     }
   })
     and if arrival is some(time) {
       time <= deadline and any journey: Journey {
-        @links(origin, target, journey) and journey.departs >= ready and journey.arrives == time
+        @links(origin, target, journey)
+          and journey.departs >= ready
+          and journey.arrives == time
+          and not barred.has(journey.legs[0])
       }
     }
 }
@@ -343,6 +404,8 @@ spec fn Search.journey_to(self, at: Int) -> Journey {
     and result.departs >= @ready
     and result.arrives == @steps[at].arrives
   claim result.legs.size == @steps[at].legs and @network.changes_in(result.legs) < @steps[at].rides
+  claim not @barred.has(result.legs[0])
+    and result.legs[result.legs.size - 1] == @steps[at].connection
 
   proof legs_are_real(self, at, @stays_in(at))
   proof a_ride_stays_aboard(@network, @steps[at].boarded, @steps[at].connection, 0)
@@ -352,16 +415,18 @@ spec fn Search.journey_to(self, at: Int) -> Journey {
 }
 
 proof fn best_is_first<Node: Key + Copy + Owned>(search: Search<Node>, target: Int) {
-  require search.is_settled(), 0 <= target < search.best.size
+  require search.is_settled(), 0 <= target < search.best.size, search.watched is none
+  require search.network.leave_too_soon(search.barred, search.ready)
   claim search.network.is_first_arrival(
     search.origin,
     target,
     search.ready,
     search.deadline,
+    search.barred,
     search.best[target]?.arrives,
   )
 
-  nothing_is_missed(search, target)
+  nothing_is_missed(search, target, search.ready)
   if search.best[target] is some(best) {
     prove search.network.links(search.origin, target, search.journey_to(best.step))
   }

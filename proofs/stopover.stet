@@ -1,0 +1,40 @@
+// Why two halves make one journey, and what decides which can be caught after a short stay.
+
+part of journeys
+
+// Whether a step comes in to a stop on a vehicle that waits for a whole stay, and then makes
+// `next`.
+spec fn Network.waits_at(self, stop: Int, stay: Int, step: Step, next: Size) -> Bool {
+  step.stop == stop
+    and @stays_aboard(step.connection, next)
+    and @connections.get(next) is some(link)
+    and link.departs >= step.arrives + stay
+}
+
+spec fn Network.leaves_between(self, connection: Size, stop: Int, start: Int, end: Int) -> Bool {
+  @connections.get(connection) is some(link)
+    and @is_at(link.from, stop)
+    and start <= link.departs < end
+}
+
+proof fn halves_make_a_journey<Node: Key + Copy + Owned>(
+  network: Network<Node>,
+  from: Node,
+  via: Node,
+  to: Node,
+  ready: Int,
+  stay: Int,
+) {
+  claim every found: StopoverJourney {
+    every first: Journey {
+      every second: Journey {
+        if network.are_halves(from, via, to, ready, stay, first, second)
+            and found.is_made_of(first, second) {
+          network.is_journey(from, to, found.journey)
+        }
+      }
+    }
+  } by {
+    prove network.joins_up(first.legs + second.legs)
+  }
+}
