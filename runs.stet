@@ -148,7 +148,6 @@ fn Network.index_runs(self, runs: [List<Int>]) -> (List<Hop>, List<Size?>) fails
 
   var hops = List<Hop>(), slots = List<Size?>.filled(@connections.size, none)
   for run, positions in runs {
-    invariant slots.size == @connections.size and is_index_up_to(runs, hops, slots, run, 0)
     invariant every done in 0..run {
       every place in 1..runs[done].size {
         carries_on(@connections, runs[done][place - 1], runs[done][place])

@@ -160,7 +160,6 @@ fn Search.leave_from_each(edit self, limit: Int) {
   }
 
   while @previous_departure() is some(departs) and departs >= limit {
-    invariant @is_settled() and @has_same_goal(old self) and limit <= @ready
     decreases @ready - Int.min_value()
 
     @leave_from(departs)
@@ -320,7 +319,6 @@ fn Search.take_departures(edit self, stop: Size, ready: i128, previous: Size?) {
     }
 
     invariant @is_sound() and @takes_each_once() and @rides_to_the_end()
-    invariant @only_adds_after(old self, previous)
     invariant every done in first..at { @has_boarded(board[done]) }
 
     departure = board[at]

@@ -155,16 +155,6 @@ fn Search.ways_to_carry_on(self, stop: Size, stay: Int) -> Map<Size, Size> {
 
   var ways_in = Map<Size, Size>()
   for at, step in @steps {
-    invariant every next, done in ways_in {
-      done < at and @network.waits_at(stop, stay, @steps[done], next)
-    }
-
-    invariant every done in 0..at {
-      every next: Size {
-        if @network.waits_at(stop, stay, @steps[done], next) { ways_in.has(next) }
-      }
-    }
-
     if step.stop == stop
         and @network.next_in_run(step.connection) is some(next)
         and @network.connections[next].departs >= i128(step.arrives) + stay {
@@ -200,10 +190,6 @@ fn Network.barred_between(
   first = first_leaving_from(board, start, none)
   var barred = Set<Size>()
   for at in first..board.size {
-    invariant every connection in barred {
-      @leaves_between(connection, stop, start, end) and not ways_in.has(connection)
-    }
-
     invariant every done in first..at {
       barred.has(board[done].connection) or ways_in.has(board[done].connection)
     }

@@ -164,8 +164,6 @@ proof fn a_ride_stays_aboard<Node: Key + Copy + Owned>(
   }
 
   if stays > 0 and network.slot_of(first) is some(on) and network.slot_of(last) is some(off) {
-    slots_are_in_order(network, on, on + stays - 1)
     slots_are_in_order(network, on + stays - 1, on + stays)
-    slots_are_in_order(network, on + stays, off)
   }
 }

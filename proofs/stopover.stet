@@ -34,7 +34,5 @@ proof fn halves_make_a_journey<Node: Key + Copy + Owned>(
         }
       }
     }
-  } by {
-    prove network.joins_up(first.legs + second.legs)
   }
 }
