@@ -18,7 +18,8 @@ type Search<Node: Key + Copy + Owned> {
   watched: Size?,
   // The journeys that leave the origin at this time or later have been searched.
   ready: i128,
-  // Each arrival that was the earliest at its stop when it was found. This is also the queue.
+  // Each arrival that was the earliest at its stop when it was found, or is at the watched stop.
+  // This is also the queue.
   steps: List<Step>,
   // How many of the steps have had their onward connections taken.
   followed: Size,
