@@ -102,25 +102,30 @@ demo/main.stet is a longer program that uses every query.
 A search takes each connection at most once, and one search lists a whole profile. `earliest_arrival`, `profile` and each half of `stop_over` first make more of them to find out how far ahead to look, doubling that each time, so up to about 20 for a million connections. With 10,000 stops and 2.9 million connections in a day, building took about 0.2 s, an earliest arrival 25 ms, all that's reachable 25 ms, and a whole day's profile 0.1 s. With runs of 2 or of 99 connections, those were 0.5 s, 20 ms, 60 to 120 ms and 0.35 s (test/large.stet). A stopover takes as long as its two earliest arrivals. If the second can't be caught, it took up to twice that, and it then searches as far ahead as the change time at the stopover.
 
 ## What's proved
-These hold for every network and every time, up to the ends of Int's range. rules.stet defines a journey, the claims are on the functions in journeys.stet, network.stet, runs.stet, rides.stet and stopover.stet, and proved.stet has the laws that compare two queries.
-- Every journey that's returned is made of your connections, joins the nodes that you asked for, and has the times and the duration that it says. It only gets on and off where that's allowed, and only skips a change time by staying aboard for the very next connection in a run. Unless it has a stopover, no journey with the same times has fewer changes, or with no runs, fewer legs.
-- A journey's rides hold exactly its legs, in order. Each stays aboard throughout and has the places and times that it says, and the next leaves from there once the change time is up. `changes` counts the steps that aren't staying aboard, which is one less than the rides, if there are any.
-- A journey with a stopover is two halves that you can take one after the other, and gives you your whole stay, between the times that it says. No such halves arrive sooner, and it's none only if there are none. They're the two earliest arrivals whenever the second can be caught after the first, as it can if the stay is at least the change time.
-- With a stopover, neither a longer stay nor being ready later gets you there earlier, or gives a way where there was none.
-- Listing a run never makes an earliest arrival or a journey with a stopover arrive later, or a node unreachable.
+These hold for every network and every time, up to the ends of Int's range. The proofs are checked for nodes that are Ints, Texts, and one type each of record, variant, tuple, list and optional.
+- Every journey that's returned is made of your connections, joins the nodes that you asked for, and has the times and the duration that it says. It only gets on and off where that's allowed, and only skips a change time by staying aboard for the very next connection in a run.
+- No journey with the same times has fewer changes than the one that you get, or with no runs, fewer legs. That doesn't go for a journey with a stopover as a whole.
+- A journey's rides hold exactly its legs, in order. Each stays aboard throughout, and has the places and times that it says. `changes` counts the steps that aren't staying aboard, which is one less than the rides, if there are any.
+- If a query gave you the journey, each ride leaves from where the last one ended, once the change time is up. `rides` doesn't check that of a journey that you put together yourself.
 - The earliest arrival, the latest departure and the quickest journey keep within the times that you gave, and no journey that does so is better. They're none only if there's no such journey. Ties are broken as the table says.
 - Being ready later never gives an earlier arrival. You make a deadline exactly when you're ready by the latest departure.
 - A profile has only worthwhile journeys that leave in the period, in order. Between two different nodes, it has one for every worthwhile departure in the period. From a node to itself, it's empty.
 - `reachable` has exactly the nodes that some journey reaches in time, each with its earliest arrival, in the order of the change times.
-- Building and querying fail exactly for the reasons above, and a failure that names a node, a connection or a run names one that's at fault. A network has the runs and the marks that you gave it. They always end, and never panic, unless memory runs out.
-- A search takes each connection at most once, however often it's resumed (proofs/work.stet). The proof reads a record that `arrive` adds to as it takes each one, so it says nothing about other work, or about how many searches a query makes.
+- A journey with a stopover is two halves that you can take one after the other, with your whole stay in between. The times that it gives for the stopover are when the first half arrives and the second leaves. No other such halves arrive sooner, and you only get none if there are none.
+- Those halves are the two earliest arrivals whenever you can catch the second after the first. You always can if the stay is at least the change time.
+- With a stopover, neither a longer stay nor being ready later gets you there earlier, or gives a way where there was none.
+- Listing another run never makes an earliest arrival or a journey with a stopover arrive later, or a node unreachable.
+- A network has the change times, connections, runs and marks that you gave it.
+- Building and querying fail exactly for the reasons above. A failure that names a node, a connection or a run names one that's at fault.
+- Building and querying always end, and never panic, unless memory runs out.
+- One search takes each connection at most once, even for a whole profile. That isn't a limit on a query's time, since it leaves out the search's other work, and a query may make several searches.
 
-The proofs are checked for nodes that are Ints, Texts, and one type each of record, variant, tuple, list and optional (proved.stet).
+rules.stet defines a journey. The claims are on the functions in journeys.stet, network.stet, runs.stet, rides.stet, stopover.stet and search.stet, and proved.stet has the laws that compare two queries.
 
 ## What's only tested
-- Speed. test/large.stet fails if a query on one of its large networks, or building one with runs, takes more than 100 times as long as building it with none, or if 60,000 short queries on a long timetable do. That catches a new search for each departure in a profile, a run that's ridden again from each stop, a new search for each vehicle at a stopover, and a short query that reads the whole timetable. A query that's 20 times slower would pass.
+- Speed. test/large.stet fails if a query on one of its large networks, or building one with runs, takes more than 100 times as long as building it with none, or if 60,000 short queries on a long timetable do. That catches a new search for each departure in a profile, a run that's ridden again from each stop, a new search for each vehicle at a stopover, and a short query that reads the whole timetable. A query that's 20 times slower would pass. Those short queries all have a way soon after they ask. An earliest arrival that finds no way, or a profile with no way after its period, can read the rest of the timetable.
 - How ties are broken at a stopover when the earliest way on can't be caught: each half leaves as late as it can, with the fewest changes, and the first is the earliest arrival unless the second needs another vehicle.
 - The wording of the failures, and that a deadline which is left out is no limit.
 - That a program which imports the package can be released (test/importer.sh).
 
-Every query is also compared with a brute-force list of all the journeys in small random networks, with and without runs and marks, and checked against a plain scan on large ones. Your build keeps 31 checks and one `panic` in this package, which `stet add` lists. It's proved here that none of them can fail, for the kinds of node above.
+Every query is also compared with a brute-force list of all the journeys in small random networks, with and without runs and marks, and checked against a plain scan on large ones. Your build keeps 31 checks and one `panic` in this package, which `stet add` lists. It's proved here that none of them can fail, for the kinds of node that the proofs cover.
