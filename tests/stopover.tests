@@ -1,4 +1,4 @@
-// Examples of stopping over, worked out by hand. The first six tests are the ticket's cases.
+// Examples of stopping over, worked out by hand.
 import journeys { Connection, InvalidStopover, Journey, Network, UnknownNode }
 import ./ferries { sailing }
 
@@ -168,4 +168,103 @@ test "being ready sooner doesn't lose a later vehicle that carries on" {
 
   // That vehicle only waits for 1, although it leaves 3 after the earliest arrival.
   expect plan(network, "B", "C", 2) == "0 to 30 by [0, 3], ashore 10 to 15"
+}
+
+// Returns one of the orders of the positions below `count`. They're numbered from 0.
+fn nth_order(count: Size, number: Int) -> List<Int> {
+  var unused = List.filled_by(count, at => Int(at)), order = List<Int>(), rest = number
+  for choices in reverse 1..=count {
+    order.push(unused.remove(rest % choices))
+    rest /= choices
+  }
+
+  order
+}
+
+// Checks the journey from A to C with a stay of 1 at B, for each order of up to five connections
+// and two runs. The legs that are expected are positions in the order that's given.
+fn expect_in_any_order(connections: [Connection<Text>], runs: [List<Int>], expected: Str) {
+  order = nth_order(connections.size, each(0..120))
+  var moved = runs.map(run => run.map(leg => Int(order.find(leg) else panic("it's listed"))))
+  if each(false, true) { moved.reverse() }
+  network = timetable(order.map(at => connections[at]), moved)
+
+  found = network.stop_over("A", "B", "C", 0, 1) else panic("there's a way")
+  Journey { departs, arrives, legs } = found.journey
+  ashore = "{found.arrives_at_stopover} to {found.leaves_stopover}"
+  expect "{departs} to {arrives} by {legs.map(leg => order[leg])}, ashore {ashore}" == expected
+}
+
+test "of two vehicles that go on together, the one that needs no change to reach is taken" {
+  connections: List<Connection<Text>> = [
+    sailing("A", "B", 0, 10),
+    sailing("A", "D", 0, 1),
+    sailing("D", "B", 6, 10),
+    sailing("B", "C", 13, 20),
+    sailing("B", "C", 13, 20),
+  ]
+
+  expect_in_any_order(connections, [[0, 4], [2, 3]], "0 to 20 by [0, 4], ashore 10 to 13")
+  expect rides(timetable(connections, [[0, 4], [2, 3]]), "B", "C", 1) == "0 in [[0, 4]]"
+}
+
+test "of two vehicles that go on together, the one that gets to the stopover first is taken" {
+  connections: List<Connection<Text>> = [
+    sailing("A", "B", 0, 10),
+    sailing("A", "B", 1, 12),
+    sailing("B", "C", 13, 20),
+    sailing("B", "C", 13, 20),
+  ]
+
+  expect_in_any_order(connections, [[0, 3], [1, 2]], "0 to 20 by [0, 3], ashore 10 to 13")
+}
+
+test "of two vehicles that come in and go on together, the one that sets out last is taken" {
+  connections: List<Connection<Text>> = [
+    sailing("A", "B", 9, 10),
+    sailing("A", "B", 0, 10),
+    sailing("B", "C", 13, 20),
+    sailing("B", "C", 13, 20),
+  ]
+
+  expect_in_any_order(connections, [[0, 3], [1, 2]], "9 to 20 by [0, 3], ashore 10 to 13")
+}
+
+test "the first half still decides when the first vehicle to the stopover goes no further" {
+  connections: List<Connection<Text>> = [
+    sailing("A", "B", 0, 9),
+    sailing("A", "B", 1, 11),
+    sailing("A", "B", 2, 12),
+    sailing("B", "C", 13, 20),
+    sailing("B", "C", 13, 20),
+  ]
+
+  expect_in_any_order(connections, [[1, 4], [2, 3]], "1 to 20 by [1, 4], ashore 11 to 13")
+}
+
+test "the second half's changes come before the first half, and its legs don't" {
+  connections: List<Connection<Text>> = [
+    sailing("A", "B", 0, 10),
+    sailing("A", "B", 1, 12),
+    sailing("B", "C", 13, 20),
+    sailing("B", "E", 13, 14),
+    sailing("E", "C", 19, 20),
+  ]
+
+  if each(true, false) {
+    expect_in_any_order(connections, [[1, 2], [0, 3, 4]], "0 to 20 by [0, 3, 4], ashore 10 to 13")
+  } else {
+    expect_in_any_order(connections, [[1, 2], [0, 3]], "1 to 20 by [1, 2], ashore 12 to 13")
+  }
+}
+
+test "the second half that leaves last comes before the first half" {
+  connections: List<Connection<Text>> = [
+    sailing("A", "B", 0, 10),
+    sailing("A", "B", 1, 12),
+    sailing("B", "C", 13, 20),
+    sailing("B", "C", 14, 20),
+  ]
+
+  expect_in_any_order(connections, [[0, 2], [1, 3]], "1 to 20 by [1, 3], ashore 12 to 14")
 }
