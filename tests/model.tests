@@ -74,6 +74,60 @@ pub fn make_world_with_runs(seed: u64) -> World {
   world
 }
 
+// A world in which several vehicles go from node 0 to node 2, and call at node 1 within its change
+// time. They often leave it together and arrive together. Each half may go by way of node 3, and
+// may need a change there.
+fn make_world_with_ties(seed: u64) -> World {
+  var rng = random.new(seed)
+  change_times = Map.of_pairs([(0, 0), (1, rng.between(2, 9)), (2, 0), (3, rng.below(2))])
+  var world = World { change_times, connections: [], times: [0, 1] }
+  for _ in 0..rng.between(2, 6) {
+    world.runs.push([])
+    for (from, to, start) in [(0, 1, 0), (1, 2, 5)] {
+      (departs, arrives) = (start + rng.below(2), start + 3 + rng.below(2))
+      if rng.below(2) == 0 {
+        world.add_to_last_run(Connection { from, to, departs, arrives })
+      } else {
+        world.add_to_last_run(Connection {
+          from,
+          to: 3,
+          departs,
+          arrives: start + rng.between(1, 3),
+        })
+
+        if rng.below(2) == 0 { world.runs.push([]) }
+        world.add_to_last_run(Connection { from: 3, to, departs: start + 3, arrives })
+      }
+    }
+  }
+
+  positions = List.filled_by(world.connections.size, at => Int(at))
+  world.no_boarding = positions.filter(_ => rng.below(12) == 0)
+  world.no_getting_off = positions.filter(_ => rng.below(12) == 0)
+  world
+}
+
+fn World.add_to_last_run(edit self, connection: Connection<Int>) {
+  @runs[@runs.size - 1].push(@connections.size)
+  @connections.push(connection)
+}
+
+// Returns the same world, with its connections and its runs listed in another order.
+fn World.shuffled(self, seed: u64) -> World {
+  var rng = random.new(seed), moved_to = List.filled_by(@connections.size, at => Int(at))
+  rng.shuffle(edit moved_to)
+  var world = World {
+    ..self,
+    runs: @runs.map(run => run.map(at => moved_to[at])),
+    no_boarding: @no_boarding.map(at => moved_to[at]),
+    no_getting_off: @no_getting_off.map(at => moved_to[at]),
+  }
+
+  for at, connection in @connections { world.connections[moved_to[at]] = connection }
+  rng.shuffle(edit world.runs)
+  world
+}
+
 fn World.network(self) -> Network<Int> {
   Network.with_runs(@change_times, @connections, @runs, @no_boarding, @no_getting_off)
 }
@@ -292,10 +346,6 @@ fn for_stopovers<E>(from: Int, check: fn(Int, Int) fails E) {
 // These are shorter than some change times, and longer than others.
 const stays = [0, 1, 2, 3, Int.max_value() - 1, Int.max_value()]
 
-fn earliest(trips: [Trip], ready: i128) -> Trip? {
-  trips.filter(trip => trip.departs >= ready).min_by(trip => (trip.arrives, -i128(trip.departs)))
-}
-
 // Returns the two trips that an answer is made of. There may be several ways to split it.
 fn splits(found: StopoverJourney, firsts: [Trip], seconds: [Trip]) -> List<(Trip, Trip)> {
   Journey { departs, arrives, legs } = found.journey
@@ -304,13 +354,11 @@ fn splits(found: StopoverJourney, firsts: [Trip], seconds: [Trip]) -> List<(Trip
   ins.flat_map(a => outs.filter(b => a.legs + b.legs == legs).map(b => (a, b)))
 }
 
-// Whether none of some other trips has the same times and fewer changes.
-fn Trip.has_fewest_changes(self, others: [Trip]) -> Bool {
-  others.all(other => {
-    (other.departs, other.arrives) != (@departs, @arrives) or other.changes >= @changes
-  })
-}
+// A half is better if it arrives first, then if it leaves last, and then if it has fewer changes.
+fn Trip.rank(self) -> (Int, i128, Int) { (@arrives, -i128(@departs), @changes) }
 
+// Checks that an answer is a pair of halves that can be caught, and that no such pair has a better
+// second half, or one as good and a better first half.
 fn World.expect_stopover(
   self,
   answer: StopoverJourney?,
@@ -318,31 +366,19 @@ fn World.expect_stopover(
   seconds: [Trip],
   stay: Int,
 ) {
-  catchable = seconds.filter(second => firsts.any(first => @fits_after(first, second, stay)))
-  best = earliest(catchable, Int.min_value())
-  expect (answer is none) == (best is none)
+  ranks = seconds.flat_map(second => firsts.filter_map(first => {
+    if @fits_after(first, second, stay) { (second.rank(), first.rank()) } else { none }
+  }))
+
+  expect (answer is none) == ranks.is_empty()
   found = answer else return
-  expect (found.leaves_stopover, found.journey.arrives) == (best?.departs, best?.arrives)
-
-  // The first half is the earliest arrival, or else it's the only way to catch the second.
-  soonest = earliest(firsts, Int.min_value()) else panic("there's a first half")
   expect splits(found, firsts, seconds).any(((first, second)) => {
-    same_vehicle = firsts.filter(trip => trip.last_leg() == first.last_leg())
-    rivals = if second.departs >= i128(soonest.arrives) + @change_times[soonest.to] {
-      firsts
-    } else {
-      same_vehicle
-    }
-
-    @fits_after(first, second, stay)
-      and earliest(rivals, Int.min_value()) is some(rival)
-      and (first.departs, first.arrives) == (rival.departs, rival.arrives)
-      and first.has_fewest_changes(rivals)
-      and second.has_fewest_changes(catchable)
+    @fits_after(first, second, stay) and (second.rank(), first.rank()) == ranks.min()
   })
 }
 
-// Does as `in_worlds`, and adds worlds whose change times are long, so that many stays are shorter.
+// Does as `in_worlds`, and adds worlds whose change times are long, so that many stays are shorter,
+// and worlds in which several ways on tie.
 fn in_stopover_worlds<E>(seed: u64, check: fn(World, Network<Int>, Int) fails E) {
   in_worlds(seed, (world, network, from) => check(world, network, from))
   for offset in 4..12 {
@@ -350,6 +386,11 @@ fn in_stopover_worlds<E>(seed: u64, check: fn(World, Network<Int>, Int) fails E)
     for node in 0..node_count { world.change_times[node] = node + 2 }
     network = world.network()
     for from in 0..node_count { check(world, network, from) }
+  }
+
+  for offset in 0..8 {
+    world = make_world_with_ties(seed +% u64(offset) *% 1_000_003)
+    check(world, world.network(), 0)
   }
 }
 
@@ -363,6 +404,47 @@ test "stop_over agrees with the model" (seed: u64) {
       }
     }
   }))
+}
+
+// Returns when a journey sets out, gets to its stopover, leaves it and arrives, and how many
+// changes its halves have. If its legs can be split in several ways, it goes by the best.
+fn World.outline(self, answer: StopoverJourney?, via: Int) -> [Int; 6]? {
+  found = try answer
+  Journey { departs, arrives, legs } = found.journey
+  var changes = List<(Int, Int)>()
+  for at in 1..legs.size {
+    (last, next) = (@connections[legs[at - 1]], @connections[legs[at]])
+    if (last.to, last.arrives, next.departs)
+          == (via, found.arrives_at_stopover, found.leaves_stopover)
+        and not @no_getting_off.has(legs[at - 1])
+        and not @no_boarding.has(legs[at]) {
+      changes.push((@changes_in(legs[at..]), @changes_in(legs[..at])))
+    }
+  }
+
+  (second, first) = changes.min() else panic("the journey stops over")
+  [departs, found.arrives_at_stopover, found.leaves_stopover, arrives, first, second]
+}
+
+fn World.changes_in(self, legs: [Size]) -> Int {
+  List
+    .filled_by(legs.size - 1, at => @is_very_next(legs[at], legs[at + 1]))
+    .count(is_next => not is_next)
+}
+
+test "the order of the connections and runs changes no stopover's times or changes" (seed: u64) {
+  in_stopover_worlds(seed, (world, network, from) => {
+    other = world.shuffled(seed)
+    other_network = other.network()
+    for_stopovers(from, (via, to) => {
+      for ready in world.times {
+        for stay in stays {
+          expect world.outline(network.stop_over(from, via, to, ready, stay), via)
+            == other.outline(other_network.stop_over(from, via, to, ready, stay), via)
+        }
+      }
+    })
+  })
 }
 
 test "stop_over is two earliest arrivals, whenever the second can be caught" (seed: u64) {
