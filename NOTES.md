@@ -1,7 +1,7 @@
 # Notes
 
 ## Open questions about the spec
-1. **What if my stay at a stopover is shorter than the change time there?** The ticket's second half could then leave too soon for me to catch it, which breaks rule 1. So on just those inputs, I get the two halves that arrive first of all those that give me my stay and that I can catch, by waiting out the change time or by carrying on with the same vehicle. That vehicle may get to the stopover later than I could have, since otherwise being ready later could get me there earlier, which breaks rule 4. Should such a stay be refused instead, or always be stretched to the change time?
+None.
 
 ## Rules that must always hold
 1. I'm never sent on a connection that I can't catch: each one is in my list, and leaves from where the last one arrived. It leaves no sooner than that arrival plus the change time there, unless I stay aboard for my vehicle's very next connection.
@@ -16,6 +16,7 @@
 10. A journey's rides hold exactly its legs, in order, and no journey with the same times has fewer changes. With a stopover, that's only asked of each half, among those that I could catch.
 11. I get the whole of my stay at a stopover.
 12. Asking for a longer stay never gets me to my destination earlier.
+13. The order of my connections and runs never changes when I set out, reach the stopover, leave it or arrive, or how many changes either half has.
 
 ## Other rules
 - A profile also omits a journey when a later one arrives at the same time.
@@ -28,6 +29,6 @@
 - A journey may pass through a node more than once, even its origin, as when that's the only way to be aboard a "no boarding" connection.
 - A mark on a position that isn't in my list is refused, since one that's ignored could send me to a call that doesn't take me.
 - A network with several faults is refused for the first: those of the change times and connections, then of the runs in order, then of the marks. A connection that leaves both from the wrong node and too early is refused for the node.
-- A stay counts toward the change time at a stopover, and isn't added to it.
+- A stay counts toward the change time at a stopover, and isn't added to it. One that's shorter is neither refused nor stretched, and the vehicle that I carry on with needn't be the first to get there.
 - I get off and on at a stopover, so the marks apply there even to a stay of 0 and to the same vehicle.
 - A query with a negative stay and a stopover at one of its ends fails for the stay.

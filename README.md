@@ -85,7 +85,7 @@ demo/main.stet is a longer program that uses every query.
 | `quickest(from, to, ready, deadline)` | The journey between those times that takes the least time, or none. Of those, one that leaves first. The deadline is optional. |
 | `profile(from, to, first, last)` | A journey for each worthwhile departure from `first` to `last`, in order. |
 | `reachable(from, ready, deadline)` | A Map from each node that can be reached, including `from`, to its earliest arrival. The deadline is optional. |
-| `stop_over(from, via, to, ready, stay)` | The earliest arrival at `via`, joined to the earliest from there once the stay is over, or none. It has the `journey`, `arrives_at_stopover` and `leaves_stopover`. |
+| `stop_over(from, via, to, ready, stay)` | The journey that arrives first with that stay at `via`, or none. It has the `journey`, `arrives_at_stopover` and `leaves_stopover`. |
 | `rides(journey)` | The journey's rides, in order. Each has `from`, `departs`, `to`, `arrives` and `legs`, from getting on to getting off. |
 | `changes(journey)` | How many changes the journey makes. |
 
@@ -95,7 +95,8 @@ demo/main.stet is a longer program that uses every query.
 - **Marks.** `with_runs` also takes `no_boarding` and `no_getting_off`, which are optional lists of positions. A journey can't begin with or change onto one of the first, and can't end with or change from one of the second. You can stay aboard through either. `can_board(position)` and `can_get_off(position)` read them back.
 - **A change time** applies to each change, but not at a journey's start or end. You can wait at a node for as long as you like.
 - **A journey** has `departs`, `arrives`, `duration()` and `legs`. Each leg is a position in your list of connections, so you can look up your own data by it, such as the vessel. Of journeys with the same times, you get one with the fewest changes. With a stopover, that goes for each half.
-- **A stopover** gets off and on again, so the marks apply there. The stay counts toward the change time. If it's shorter than that, the earliest way on may leave too soon to be caught. Then you get the two halves that arrive first, of those that give you your stay and can be caught: by waiting out the change time, or by carrying on with the same vehicle, even one that isn't the first to get there. A stay that would end after the largest time has no journey.
+- **A stopover** gets off and on again, so the marks apply there. The stay counts toward the change time. One that's shorter is neither refused nor stretched: you wait out the change time, or carry on with the same vehicle, even one that isn't the first to get there. A stay that would end after the largest time has no journey.
+- **A stopover's halves** are chosen from all the pairs that you can catch and that give you your stay. The second half arrives first, then leaves last, and then has the fewest changes. Of the pairs that are left, the first half is chosen in the same way. If the stay is at least the change time, that's the earliest arrival at `via`, joined to the earliest from there once the stay is over.
 - **A journey is worthwhile** unless another leaves no earlier and arrives sooner, or leaves later and arrives no later. That one may leave after the period.
 - **Failures.** `Network.new` fails with `InvalidNetwork` if a change time is negative, or a connection arrives before it departs or names a node with no change time. So does `Network.with_runs`. That also fails with `InvalidRun`, which names the run and the connection, if a position isn't in your list or appears twice, or a connection doesn't leave from where the one before it arrives, or leaves before it arrives. It fails with `InvalidMark` if a mark's position isn't in your list. A query fails with `UnknownNode` if it names a node that isn't in the network, and `rides` and `changes` fail with `UnknownLeg` if a leg isn't. Otherwise `stop_over` fails with `InvalidStopover` if the stay is negative, or `via` is `from` or `to`.
 
@@ -124,7 +125,7 @@ rules.stet defines a journey. The claims are on the functions in journeys.stet, 
 
 ## What's only tested
 - Speed. test/large.stet fails if a query on one of its large networks, or building one with runs, takes more than 100 times as long as building it with none, or if 60,000 short queries on a long timetable do. That catches a new search for each departure in a profile, a run that's ridden again from each stop, a new search for each vehicle at a stopover, and a short query that reads the whole timetable. A query that's 20 times slower would pass. Those short queries all have a way soon after they ask. An earliest arrival that finds no way, or a profile with no way after its period, can read the rest of the timetable.
-- How ties are broken at a stopover when the earliest way on can't be caught: each half leaves as late as it can, with the fewest changes, and the first is the earliest arrival unless the second needs another vehicle.
+- How ties are broken at a stopover when the earliest way on can't be caught, and so that the order of your connections and runs doesn't change a stopover's times or changes.
 - The wording of the failures, and that a deadline which is left out is no limit.
 - That a program which imports the package can be released (test/importer.sh).
 

@@ -233,9 +233,18 @@ fn Search.legs_to(self, last: Size) -> List<Size> {
   legs
 }
 
-// Extends the search to every journey that leaves the origin at `ready` or later.
-fn Search.leave_from(edit self, ready: Int) {
+// Extends the search to every journey that leaves the origin at `ready` or later. Steps are
+// followed in the order they're found, so of journeys that arrive together with as many changes, it
+// keeps the one that begins with the first of `preferred`. Those are connections in runs.
+fn Search.leave_from(edit self, ready: Int, preferred: [Size] = []) {
   proved require @is_settled() and ready < @ready
+  proved require every connection in preferred {
+    @network.connections.get(connection) is some(link)
+      and @network.is_at(link.from, @origin)
+      and link.departs >= ready
+      and not @barred.has(connection)
+  }
+
   claim @is_settled() and @has_same_goal(old self) and @ready == ready
   claim @only_adds_to(old self) and @has_room_for_legs(old self, 0)
   claim @is_breadth_first(old @steps.size)
@@ -249,6 +258,7 @@ fn Search.leave_from(edit self, ready: Int) {
 
   @ready = ready
   spec resumed = self
+  @board_in_order(preferred)
   @take_departures(@origin, ready, none)
   proof still_reached(resumed, self, start)
 
@@ -282,6 +292,15 @@ fn Search.leave_from(edit self, ready: Int) {
       step.rides + 1,
     )
     @followed += 1
+  }
+}
+
+// Gets on some runs at the origin, where that's allowed.
+fn Search.board_in_order(edit self, connections: [Size]) {
+  for connection in connections {
+    if @network.can_board(connection) and @network.slot_of(connection) is some(slot) {
+      @ride_from(slot, none)
+    }
   }
 }
 

@@ -17,10 +17,10 @@ InvalidStopover is Shown {
   }
 }
 
-// Returns the earliest arrival at `via`, joined to the earliest arrival from there once the stay is
-// over, or none if there's no way. `from` and `to` may be the same. If the stay is shorter than the
-// change time, the second of those may leave too soon to be caught. Then it returns the two halves
-// that arrive first, of those that give the whole stay and can be caught.
+// Returns the best two halves that give the whole stay at `via` and can be caught, or none if
+// there's no way. `from` and `to` may be the same. The best second half arrives first, then leaves
+// last, and then has the fewest changes. Among those that tie, the first half decides in the same
+// way. So they're two earliest arrivals, unless the stay is shorter than the change time.
 pub fn Network.stop_over(
   self,
   from: Node,
@@ -129,14 +129,23 @@ fn Network.stop_over_briefly(
 
   var onward = Search.new(self, stop, try @first_arrival(stop, target, stay_ends, barred), barred)
   second = try onward.next_journey(target, stay_ends)
-  half = if @can_follow(first, second, stop) {
-    first
-  } else {
-    inbound.trace_back(ways_in[second.legs[0]])
-  }
+  if @can_follow(first, second, stop) { return join(first, second) }
 
-  prove @are_halves(from, via, to, ready, stay, half, second)
-  join(half, second)
+  // Other vehicles may go on just as well, and then the way in decides.
+  var tied = Search.new(self, stop, second.arrives, barred)
+  tied.leave_from(second.departs, preferred: inbound.by_best_way_in(ways_in, second.departs))
+  way_on = tied.trace_back(tied.best[target]?.step else never)
+  way_in = inbound.trace_back(ways_in[way_on.legs[0]])
+  prove @are_halves(from, via, to, ready, stay, way_in, way_on)
+  join(way_in, way_on)
+}
+
+// Returns the connections that carry on at one time, starting with the one whose way in is best.
+// After `leave_from_each`, an earlier step set out later, or as late with no more changes.
+fn Search.by_best_way_in(self, ways_in: Map<Size, Size>, departs: Int) -> List<Size> {
+  var ways = ways_in.entry_list().filter(way => @network.connections[way.key].departs == departs)
+  ways.sort_by(way => (@steps[way.value].arrives, way.value))
+  ways.map(way => way.key)
 }
 
 // Returns the connections with which a vehicle carries on from a stop, after waiting there for a
