@@ -1,15 +1,16 @@
 // Checks that a stopover isn't slowed by the part of the timetable that lies long after it arrives.
 import journeys { Connection, Journey, Network, StopoverJourney }
+import random
 
 // A query may take this many times as long once that part is added. Reading it takes thousands.
 const slowdown_allowed = 4
 
-// Returns the least time that ten calls take in several tries, since other scripts run at once.
+// Returns the least time that some work takes in several tries, since other scripts run at once.
 fn least_time<E>(work: fn() fails E) -> Duration fails E {
   var least = 1h
   for _ in 0..20 {
     start = Clock.monotonic()
-    for _ in 0..10 { work() }
+    work()
     least = min(least, Clock.monotonic() - start)
   }
 
@@ -39,15 +40,117 @@ fn time_first_run(network: Network<Int>) -> Duration {
   }
 
   least_time(() => {
-    if network.stop_over(0, 5, 10, 0, 1) != expected { panic("wrong answer") }
+    for _ in 0..10 {
+      if network.stop_over(0, 5, 10, 0, 1) != expected { panic("wrong answer") }
+    }
   })
 }
 
-fn compare(label: Str, without: Duration, added: Duration) {
-  Console.print("{label}: {without}, and {added} with what's long after")
-  if added > without * slowdown_allowed { panic("that was too slow") }
+const node_count = 4
+const long_after = 1_000_000
+
+// How the connections that leave long after are arranged.
+type Later = spread_out | at_one_instant | on_an_early_vehicle
+
+// Draws a few vehicles that set out near time 0, and adds `count` connections long after. Those
+// come first in the list if the seed is odd.
+fn draw_network(seed: u64, later: Later, count: Size) -> Network<Int> {
+  var rng = random.new(seed), vehicles = List<List<Connection<Int>>>()
+  choices = [0, 3, 2 * long_after, Int.max_value()]
+  change_times = List.filled_by(node_count, node => (Int(node), choices[rng.below(choices.size)]))
+  for _ in 0..8 {
+    start = Connection<Int> {
+      from: 0,
+      to: rng.below(node_count),
+      departs: 0,
+      arrives: rng.below(9),
+    }
+
+    var calls = List<Connection<Int>>()
+    for _ in 0..4 {
+      before = calls.last() else start
+      calls.push(draw_next(edit rng, before.to, before.arrives + rng.below(4), 1 + rng.below(4)))
+    }
+
+    vehicles.push(calls)
+  }
+
+  for at in 0..count {
+    if later is not :on_an_early_vehicle and at % 4 == 0 { vehicles.push([]) }
+    edit calls = vehicles[vehicles.size - 1]
+    departs = if later is :at_one_instant { long_after } else { long_after + at }
+    calls.push(draw_next(edit rng, calls.last()?.to else rng.below(node_count), departs, 0))
+  }
+
+  if seed % 2 == 1 { vehicles.reverse() }
+  var connections = List<Connection<Int>>(), runs = List<List<Int>>()
+  for calls in vehicles {
+    runs.push(List.filled_by(calls.size, at => connections.size + at))
+    connections.extend(calls)
+  }
+
+  Network.with_runs(Map.of_pairs(change_times), connections, runs)
+}
+
+fn draw_next(edit rng: random.Rng, from: Int, departs: Int, takes: Int) -> Connection<Int> {
+  Connection { from, to: rng.below(node_count), departs, arrives: departs + takes }
+}
+
+data Query { from: Int, via: Int, to: Int, stay: Int, arrives: Int }
+
+// Lists the stopovers that find a way, with when they arrive.
+fn queries_with_a_way(network: Network<Int>) -> List<Query> {
+  var queries = List<Query>()
+  for via in 0..node_count {
+    for from in 0..node_count {
+      for to in 0..node_count {
+        for stay in [0, 2, 5] {
+          if via != from
+              and via != to
+              and network.stop_over(from, via, to, 0, stay) is some(found) {
+            queries.push(Query { from, via, to, stay, arrives: found.journey.arrives })
+          }
+        }
+      }
+    }
+  }
+
+  queries
+}
+
+fn time_queries(network: Network<Int>, queries: [Query]) -> Duration {
+  least_time(() => {
+    for Query { from, via, to, stay, arrives } in queries {
+      found = network.stop_over(from, via, to, 0, stay)
+      if found?.journey.arrives != arrives { panic("wrong answer") }
+    }
+  })
+}
+
+// Returns whether the query kept its speed.
+fn compare(label: Str, short: Duration, long: Duration) -> Bool {
+  Console.print("{label}: {short} on a short timetable, and {long} on a long one")
+  long <= short * slowdown_allowed
 }
 
 fn main() {
-  compare("A line of 200,000 runs", time_first_run(line(20)), time_first_run(line(200_000)))
+  var verdicts: List<Bool> = [
+    compare("The first run of a line", time_first_run(line(20)), time_first_run(line(200_000))),
+  ]
+
+  for later in Later.all {
+    for seed in 0..6 {
+      queries = queries_with_a_way(draw_network(u64(seed), later, 0))
+      if queries.is_empty() { panic("there's nothing to time") }
+      verdicts.push(
+        compare(
+          "{queries.size} stopovers, seed {seed}, {later}",
+          time_queries(draw_network(u64(seed), later, 100), queries),
+          time_queries(draw_network(u64(seed), later, 400_000), queries),
+        )
+      )
+    }
+  }
+
+  if verdicts.has(false) { panic("that was too slow") }
 }
