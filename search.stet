@@ -521,29 +521,27 @@ fn Network.worthwhile_journeys(
   found
 }
 
-// Returns the earliest arrival at another stop. A search with no deadline would read the rest of
-// the timetable, so this one looks twice as far ahead each time, until it finds something.
-fn Network.first_arrival(
-  self,
-  origin: Size,
-  target: Size,
-  ready: Int,
-  barred: Set<Size> = nothing_barred,
-) -> Int? {
+// Returns the earliest arrival at another stop.
+fn Network.first_arrival(self, origin: Size, target: Size, ready: Int) -> Int? {
   proved require origin < @boards.size and target < @boards.size
-  proved require @leave_too_soon(barred, ready)
-  claim @is_first_arrival(origin, target, ready, Int.max_value(), barred, result)
+  claim @is_first_arrival(origin, target, ready, Int.max_value(), nothing_barred, result)
 
+  @look_ahead(ready, deadline => @arrival_by(origin, target, ready, deadline, nothing_barred))
+}
+
+// Tries later and later deadlines, until something is found by one. A search with no deadline would
+// read the rest of the timetable, so each of these only lets in twice as many connections.
+fn Network.look_ahead<Node: Key + Copy + Owned, T>(self, ready: Int, find_by: fn(Int) -> T?) -> T? {
   ahead = @departure_times[@departure_times.partition_point(time => time < ready)..]
 
   // Setting up a search visits every stop, so there's no gain in looking at fewer connections.
   var count = @boards.size + 1
   while count < ahead.size {
-    if @arrival_by(origin, target, ready, ahead[count], barred) is some(arrives) { return arrives }
+    if find_by(ahead[count]) is some(found) { return found }
     count *= 2
   }
 
-  @arrival_by(origin, target, ready, Int.max_value(), barred)
+  find_by(Int.max_value())
 }
 
 // Returns the earliest arrival at another stop, if that's by the deadline.

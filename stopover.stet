@@ -74,12 +74,17 @@ pub fn Network.stop_over(
   second = try @earliest_arrival(via, to, try first.arrives.checked_add(stay))
   proof halves_make_a_journey(self, from, via, to, ready, stay)
   if @can_follow(first, second, stop) { return join(first, second) }
-  @stop_over_briefly(origin, stop, target, ready, stay, first)
+
+  // No way on that can be caught arrives before `second`.
+  @look_ahead(ready, deadline => {
+    if deadline < second.arrives { return none }
+    @stop_over_briefly(origin, stop, target, ready, stay, first, deadline)
+  })
 }
 
-// Finds the best way on after a stay that's shorter than the change time. `first` is the earliest
-// arrival at the stop. Until it could be changed from, the only way on is by the vehicle that one
-// came on, and any vehicle that one can come on will do.
+// Finds the best halves for a stay that's shorter than the change time, if they arrive by the
+// deadline. `first` is the earliest arrival at the stop. Until it could be changed from, the only
+// way on is by the vehicle that one came on, and any vehicle that one can come on will do.
 fn Network.stop_over_briefly(
   self,
   origin: Size,
@@ -88,11 +93,12 @@ fn Network.stop_over_briefly(
   ready: Int,
   stay: Int,
   first: Journey,
+  deadline: Int,
 ) -> StopoverJourney? {
   proved require origin < @boards.size and stop < @boards.size and target < @boards.size
   proved require stop != origin and stop != target and 0 <= stay < @change_times.value_at(stop)
   proved require @links(origin, stop, first) and ready <= first.departs <= first.arrives
-  proved require first.arrives + stay <= Int.max_value()
+  proved require first.arrives + stay <= deadline
   proved require every other: Journey {
     if @links(origin, stop, other) and other.departs >= ready { first.arrives <= other.arrives }
   }
@@ -100,21 +106,23 @@ fn Network.stop_over_briefly(
   spec from = @change_times.key_at(origin)
   spec via = @change_times.key_at(stop)
   spec to = @change_times.key_at(target)
-  claim @is_best_stopover(from, via, to, ready, stay, result)
+  claim if result is not none or deadline == Int.max_value() {
+    @is_best_stopover(from, via, to, ready, stay, result)
+  }
 
   stay_ends = first.arrives + stay
   changed = i128(first.arrives) + @change_times.value_at(stop)
-  var inbound = Search.new(self, origin, Int(min(changed, Int.max_value())), watched: stop)
+  var inbound = Search.new(self, origin, Int(min(changed, deadline)), watched: stop)
   inbound.leave_from_each(ready)
   ways_in = inbound.ways_to_carry_on(stop, stay)
 
-  barred = @barred_between(stop, stay_ends, changed, ways_in)
+  barred = @barred_between(stop, stay_ends, min(changed, i128(deadline) + 1), ways_in)
 
   // No second half that could be caught is barred.
   proof every_arrival_is_watched(inbound, stop)
   prove every a: Journey {
     every b: Journey {
-      if @are_halves(from, via, to, ready, stay, a, b) {
+      if @are_halves(from, via, to, ready, stay, a, b) and b.arrives <= deadline {
         @links(stop, target, b) and b.departs >= stay_ends and not barred.has(b.legs[0])
       }
     }
@@ -127,12 +135,13 @@ fn Network.stop_over_briefly(
     }
   }
 
-  var onward = Search.new(self, stop, try @first_arrival(stop, target, stay_ends, barred), barred)
+  arrives = try @arrival_by(stop, target, stay_ends, deadline, barred)
+  var onward = Search.new(self, stop, arrives, barred)
   second = try onward.next_journey(target, stay_ends)
   if @can_follow(first, second, stop) { return join(first, second) }
 
   // Other vehicles may go on just as well, and then the way in decides.
-  var tied = Search.new(self, stop, second.arrives, barred)
+  var tied = Search.new(self, stop, arrives, barred)
   tied.leave_from(second.departs, preferred: inbound.by_best_way_in(ways_in, second.departs))
   way_on = tied.trace_back(tied.best[target]?.step else never)
   way_in = inbound.trace_back(ways_in[way_on.legs[0]])
