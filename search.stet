@@ -537,7 +537,9 @@ fn Network.look_ahead<Node: Key + Copy + Owned, T>(self, ready: Int, find_by: fn
   // Setting up a search visits every stop, so there's no gain in looking at fewer connections.
   var count = @boards.size + 1
   while count < ahead.size {
-    if find_by(ahead[count]) is some(found) { return found }
+    // The deadline stops short of this one, since any number of others may leave with it.
+    left_out = ahead[count]
+    if left_out > ready and find_by(left_out - 1) is some(found) { return found }
     count *= 2
   }
 
