@@ -398,8 +398,9 @@ fn Search.get_on(edit self, departure: Departure, slot: Size?, previous: Size?) 
   }
 }
 
-// Gets on a run and stays aboard, as far as the deadline or the part that was taken before.
-fn Search.ride_from(edit self, first: Size, previous: Size?) {
+// Gets on a run and stays aboard, as far as the deadline or the part that was taken before. It's
+// inline because a call for each departure makes a large search about 15% slower.
+inline fn Search.ride_from(edit self, first: Size, previous: Size?) {
   proved require @is_sound() and @takes_each_once() and @rides_to_the_end()
   proved require first < @network.hops.size
     and @can_catch(@network.hops[first].connection, previous)
