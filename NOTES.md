@@ -17,6 +17,7 @@ None.
 11. I get the whole of my stay at a stopover.
 12. Asking for a longer stay never gets me to my destination earlier.
 13. The order of my connections and runs never changes when I set out, reach the stopover, leave it or arrive, or how many changes either half has.
+14. A stopover that finds a way isn't slowed by the part of the timetable that lies long after it arrives, whatever the change times.
 
 ## Other rules
 - A profile also omits a journey when a later one arrives at the same time.

@@ -2,8 +2,9 @@
 import journeys { Connection, Journey, Network, StopoverJourney }
 import random
 
-// A query may take this many times as long once that part is added. Reading it takes thousands.
-const slowdown_allowed = 4
+// A query may take this many times as long once that part is added. Bisecting the longer lists
+// takes up to 4 times as long, and reading them takes thousands.
+const slowdown_allowed = 10
 
 // Returns the least time that some work takes in several tries, since other scripts run at once.
 fn least_time<E>(work: fn() fails E) -> Duration fails E {
@@ -127,7 +128,7 @@ fn time_queries(network: Network<Int>, queries: [Query]) -> Duration {
   })
 }
 
-// Returns whether the query kept its speed.
+// Returns whether the queries kept their speed.
 fn compare(label: Str, short: Duration, long: Duration) -> Bool {
   Console.print("{label}: {short} on a short timetable, and {long} on a long one")
   long <= short * slowdown_allowed
