@@ -28,6 +28,12 @@ for example in 1 2 3; do
   readme_block text $example | diff - "$work/printed"
 done
 
+echo "README.md's first example, where it may only panic explicitly"
+{ printf 'must only panic explicitly\n\n'; readme_block stet 1; } > src/main.stet
+stet release
+out/main > "$work/printed"
+readme_block text 1 | diff - "$work/printed"
+
 # A release only looks at the code that's called, and at generic code only for the types that it's
 # given. So this calls every query, for each kind of node.
 echo "Every query, for each kind of node"
