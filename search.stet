@@ -238,13 +238,7 @@ fn Search.legs_to(self, last: Size) -> List<Size> {
 // keeps the one that begins with the first of `preferred`. Those are connections in runs.
 fn Search.leave_from(edit self, ready: Int, preferred: [Size] = []) {
   proved require @is_settled() and ready < @ready
-  proved require every connection in preferred {
-    @network.connections.get(connection) is some(link)
-      and @network.is_at(link.from, @origin)
-      and link.departs >= ready
-      and not @barred.has(connection)
-  }
-
+  proved require @could_begin_with(preferred, ready)
   claim @is_settled() and @has_same_goal(old self) and @ready == ready
   claim @only_adds_to(old self) and @has_room_for_legs(old self, 0)
   claim @is_breadth_first(old @steps.size)
@@ -259,7 +253,9 @@ fn Search.leave_from(edit self, ready: Int, preferred: [Size] = []) {
   @ready = ready
   spec resumed = self
   @board_in_order(preferred)
+  spec aboard = self
   @take_departures(@origin, ready, none)
+  proof additions_add_up(resumed, aboard, self, none)
   proof still_reached(resumed, self, start)
 
   // Whatever can be caught at the origin has now been reached, with one ride.
@@ -297,11 +293,24 @@ fn Search.leave_from(edit self, ready: Int, preferred: [Size] = []) {
 
 // Gets on some runs at the origin, where that's allowed.
 fn Search.board_in_order(edit self, connections: [Size]) {
+  proved require @is_sound() and @is_thorough() and @could_begin_with(connections, @ready)
+  claim @is_sound() and @is_thorough() and @has_same_goal(old self) and @ready == old @ready
+  claim @followed == old @followed and @only_adds_after(old self, none)
+  claim @taken_from == old @taken_from and @seen == old @seen
+
   for connection in connections {
+    invariant @is_sound() and @takes_each_once() and @rides_to_the_end()
+    invariant @only_adds_after(old self, none)
+
     if @network.can_board(connection) and @network.slot_of(connection) is some(slot) {
+      proof slot_is_true(@network, connection)
+      spec earlier = self
       @ride_from(slot, none)
+      proof additions_add_up(old self, earlier, self, none)
     }
   }
+
+  proof still_boarded(old self, self)
 }
 
 // Boards each connection that leaves a stop at `ready` or later, unless it was taken before.

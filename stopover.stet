@@ -74,18 +74,37 @@ pub fn Network.stop_over(
   second = try @earliest_arrival(via, to, try first.arrives.checked_add(stay))
   proof halves_make_a_journey(self, from, via, to, ready, stay)
   if @can_follow(first, second, stop) { return join(first, second) }
+  @stop_over_briefly(origin, stop, target, ready, stay, first, soonest: second.arrives)
+}
 
-  // No way on that can be caught arrives before `second`.
+// Finds the best halves for a stay that's shorter than the change time. `first` is the earliest
+// arrival at the stop, and it's no use looking for a way on that arrives before `soonest`.
+fn Network.stop_over_briefly(
+  self,
+  origin: Size,
+  stop: Size,
+  target: Size,
+  ready: Int,
+  stay: Int,
+  first: Journey,
+  soonest: Int,
+) -> StopoverJourney? {
+  proved require @is_brief_stopover(origin, stop, target, ready, stay, first)
+  proved require first.arrives + stay <= soonest
+  spec from = @change_times.key_at(origin)
+  spec via = @change_times.key_at(stop)
+  spec to = @change_times.key_at(target)
+  claim @is_best_stopover(from, via, to, ready, stay, result)
+
   @look_ahead(ready, deadline => {
-    if deadline < second.arrives { return none }
-    @stop_over_briefly(origin, stop, target, ready, stay, first, deadline)
+    if deadline < soonest { return none }
+    @stop_over_by(origin, stop, target, ready, stay, first, deadline)
   })
 }
 
-// Finds the best halves for a stay that's shorter than the change time, if they arrive by the
-// deadline. `first` is the earliest arrival at the stop. Until it could be changed from, the only
-// way on is by the vehicle that one came on, and any vehicle that one can come on will do.
-fn Network.stop_over_briefly(
+// Does the same, but finds nothing that arrives after the deadline. Until `first` could be changed
+// from, the only way on is by the vehicle that one came on, and any that one can come on will do.
+fn Network.stop_over_by(
   self,
   origin: Size,
   stop: Size,
@@ -95,14 +114,8 @@ fn Network.stop_over_briefly(
   first: Journey,
   deadline: Int,
 ) -> StopoverJourney? {
-  proved require origin < @boards.size and stop < @boards.size and target < @boards.size
-  proved require stop != origin and stop != target and 0 <= stay < @change_times.value_at(stop)
-  proved require @links(origin, stop, first) and ready <= first.departs <= first.arrives
+  proved require @is_brief_stopover(origin, stop, target, ready, stay, first)
   proved require first.arrives + stay <= deadline
-  proved require every other: Journey {
-    if @links(origin, stop, other) and other.departs >= ready { first.arrives <= other.arrives }
-  }
-
   spec from = @change_times.key_at(origin)
   spec via = @change_times.key_at(stop)
   spec to = @change_times.key_at(target)
@@ -140,9 +153,14 @@ fn Network.stop_over_briefly(
   second = try onward.next_journey(target, stay_ends)
   if @can_follow(first, second, stop) { return join(first, second) }
 
+  prove every next, at in ways_in { @is_at(@connections[next].from, stop) } by {
+    staying_is_real(self, inbound.steps[at].connection, next)
+  }
+
   // Other vehicles may go on just as well, and then the way in decides.
   var tied = Search.new(self, stop, arrives, barred)
   tied.leave_from(second.departs, preferred: inbound.by_best_way_in(ways_in, second.departs))
+  proof best_is_first(tied, target)
   way_on = tied.trace_back(tied.best[target]?.step else never)
   way_in = inbound.trace_back(ways_in[way_on.legs[0]])
   prove @are_halves(from, via, to, ready, stay, way_in, way_on)
@@ -150,11 +168,21 @@ fn Network.stop_over_briefly(
 }
 
 // Returns the connections that carry on at one time, starting with the one whose way in is best.
-// After `leave_from_each`, an earlier step set out later, or as late with no more changes.
+// `ways_in` is in the order of its steps, which settles those that arrive together: after
+// `leave_from_each`, an earlier step set out later, or as late with no more changes.
 fn Search.by_best_way_in(self, ways_in: Map<Size, Size>, departs: Int) -> List<Size> {
-  var ways = ways_in.entry_list().filter(way => @network.connections[way.key].departs == departs)
-  ways.sort_by(way => (@steps[way.value].arrives, way.value))
-  ways.map(way => way.key)
+  proved require every next, at in ways_in { next < @network.connections.size and at < @steps.size }
+  claim every next in result {
+    ways_in.has(next) and @network.connections[next].departs == departs
+  }
+
+  var ways = List<(Size, Int)>()
+  for next, at in ways_in {
+    if @network.connections[next].departs == departs { ways.push((next, @steps[at].arrives)) }
+  }
+
+  ways.sort_by_int(((_, arrives)) => arrives)
+  ways.map(((next, _)) => next)
 }
 
 // Returns the connections with which a vehicle carries on from a stop, after waiting there for a

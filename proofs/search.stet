@@ -86,6 +86,16 @@ spec fn Search.can_catch(self, boarded: Size, previous: Size?) -> Bool {
     and (previous is not none or not @barred.has(boarded))
 }
 
+// Whether some connections all leave the origin at `ready` or later, and none is barred.
+spec fn Search.could_begin_with(self, connections: [Size], ready: Int) -> Bool {
+  every connection in connections {
+    @network.connections.get(connection) is some(link)
+      and @network.is_at(link.from, @origin)
+      and link.departs >= ready
+      and not @barred.has(connection)
+  }
+}
+
 // Whether some connections all leave too soon to be changed onto, by what sets out at `ready`.
 spec fn Network.leave_too_soon(self, barred: Set<Size>, ready: Int) -> Bool {
   every connection in barred {

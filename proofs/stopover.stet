@@ -2,6 +2,30 @@
 
 part of journeys
 
+// Whether a stay at a stop between two others is shorter than the change time there, and `first` is
+// the earliest arrival at it.
+spec fn Network.is_brief_stopover(
+  self,
+  origin: Size,
+  stop: Size,
+  target: Size,
+  ready: Int,
+  stay: Int,
+  first: Journey,
+) -> Bool {
+  origin < @boards.size
+    and stop < @boards.size
+    and target < @boards.size
+    and stop != origin
+    and stop != target
+    and 0 <= stay < @change_times.value_at(stop)
+    and @links(origin, stop, first)
+    and ready <= first.departs <= first.arrives
+    and every other: Journey {
+      if @links(origin, stop, other) and other.departs >= ready { first.arrives <= other.arrives }
+    }
+}
+
 // Whether a step comes in to a stop on a vehicle that waits for a whole stay, and then makes
 // `next`.
 spec fn Network.waits_at(self, stop: Int, stay: Int, step: Step, next: Size) -> Bool {
