@@ -20,19 +20,16 @@ stet new "$work/app" tool empty
 cd "$work/app"
 stet add "$package" scope/journeys
 
-for example in 1 2 3; do
-  echo "README.md's example $example"
-  readme_block stet $example > src/main.stet
-  stet release
-  out/main > "$work/printed"
-  readme_block text $example | diff - "$work/printed"
+# Each example has to work as it's shown, and with the line that README.md says a caller may add.
+for example in $(seq "$(grep -c '^```stet$' "$package/README.md")"); do
+  for declaration in '' 'must only panic explicitly'; do
+    echo "README.md's example $example $declaration"
+    { echo "$declaration"; readme_block stet "$example"; } > src/main.stet
+    stet release
+    out/main > "$work/printed"
+    readme_block text "$example" | diff - "$work/printed"
+  done
 done
-
-echo "README.md's first example, where it may only panic explicitly"
-{ printf 'must only panic explicitly\n\n'; readme_block stet 1; } > src/main.stet
-stet release
-out/main > "$work/printed"
-readme_block text 1 | diff - "$work/printed"
 
 # A release only looks at the code that's called, and at generic code only for the types that it's
 # given. So this calls every query, for each kind of node.
