@@ -1,7 +1,7 @@
 # journeys
 A Stet package for networks whose links are only open at given times, like ferry sailings or radio windows between satellites. You list the connections, the time needed to change at each node and, if you like, which connections each vehicle makes. It finds earliest arrivals, latest departures, quickest journeys, profiles of the worthwhile departures, journeys with a stopover, and what can be reached.
 
-Add it with `stet add DIR scope/journeys`, where DIR is this folder and the scope is your choice. Your code that calls it can say `must only panic explicitly`, but not `must not panic` or `must terminate`: your release doesn't manage to repeat those two proofs.
+Add it with `stet add DIR scope/journeys`, where DIR is this folder and the scope is your choice. Your code that calls it can say `must only panic explicitly`, but not `must not panic` or `must terminate`: your release doesn't manage to repeat those two proofs. Nor does it prove that a leg is in your list, so look one up with `get`, as here.
 
 ```stet
 import scope/journeys { Connection, Network }
@@ -16,7 +16,7 @@ fn main() {
 
   journey = network.earliest_arrival("Oban", "Iona", 480) else return Console.print("No way")
   for leg in journey.legs {
-    sailing = network.connections[leg]
+    sailing = network.connections.get(leg) else panic("every leg is in the list")
     Console.print("{sailing.from} at {sailing.departs}, {sailing.to} at {sailing.arrives}")
   }
 }

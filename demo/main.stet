@@ -35,7 +35,7 @@ fn buses() -> Network<Text> {
 fn print_journey(network: Network<Text>, found: Journey?) {
   journey = found else return Console.print("  There's no way.")
   legs = journey.legs.map(leg => {
-    sailing = network.connections[leg]
+    sailing = network.connections.get(leg) else panic("every leg is in the list")
     "{sailing.from} {clock(sailing.departs)} to {sailing.to} {clock(sailing.arrives)}"
   })
 
