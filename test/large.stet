@@ -291,6 +291,23 @@ fn try_crowded_stopover() {
   confirm(found.leaves_stopover == count and network.changes(found.journey) == 1, "its call")
 }
 
+// All the vehicles go on together, and the best way in is listed in the middle. A query that
+// searched again for each would take minutes.
+fn try_joined_vehicles() {
+  count = 200_000
+  Console.print("{count} vehicles that leave a stopover together and arrive together")
+  var connections = List<Connection<Int>>(), runs = List<List<Int>>()
+  for i in 0..count {
+    runs.push([connections.size, connections.size + 1])
+    connections.push(Connection { from: 0, to: 1, departs: 0, arrives: (i - count / 2).abs() })
+    connections.push(Connection { from: 1, to: 2, departs: count, arrives: count })
+  }
+
+  (network, limit) = build(change_times(3, _ => Int.max_value()), connections, runs)
+  found = timed("stop_over", limit, () => network.stop_over(0, 1, 2, 0, 1))
+  confirm(found?.journey.legs == [count, count + 1], "the first vehicle to the stopover")
+}
+
 // A query about a short time would be hundreds of times slower if it read the rest of the
 // timetable.
 fn try_long_timetable(are_runs_listed: Bool) {
@@ -337,5 +354,6 @@ fn main() {
   for change_time in [5, 0] { try_long_run(change_time) }
   try_feeders()
   try_crowded_stopover()
+  try_joined_vehicles()
   for are_runs_listed in [false, true] { try_long_timetable(are_runs_listed) }
 }
