@@ -100,7 +100,9 @@ demo/main.stet is a longer program that uses every query.
 - **A journey is worthwhile** unless another leaves no earlier and arrives sooner, or leaves later and arrives no later. That one may leave after the period.
 - **Failures.** `Network.new` fails with `InvalidNetwork` if a change time is negative, or a connection arrives before it departs or names a node with no change time. So does `Network.with_runs`. That also fails with `InvalidRun`, which names the run and the connection, if a position isn't in your list or appears twice, or a connection doesn't leave from where the one before it arrives, or leaves before it arrives. It fails with `InvalidMark` if a mark's position isn't in your list. A query fails with `UnknownNode` if it names a node that isn't in the network, and `rides` and `changes` fail with `UnknownLeg` if a leg isn't. Otherwise `stop_over` fails with `InvalidStopover` if the stay is negative, or `via` is `from` or `to`.
 
-A search takes each connection at most once, and one search lists a whole profile. `earliest_arrival`, `profile` and each half of `stop_over` first make more of them to find out how far ahead to look, doubling that each time, so up to about 20 for a million connections. With 10,000 stops and 2.9 million connections in a day, building took about 0.2 s, an earliest arrival 25 ms, all that's reachable 25 ms, and a whole day's profile 0.1 s. With runs of 2 or of 99 connections, those were 0.5 s, 20 ms, 60 to 120 ms and 0.35 s (test/large.stet). A stopover takes as long as its two earliest arrivals. If the second can't be caught, it took up to twice that, and it then searches as far ahead as the change time at the stopover.
+A search takes each connection at most once, and one search lists a whole profile. `earliest_arrival`, `profile` and each half of `stop_over` first make more of them to find out how far ahead to look, doubling that each time, so up to about 20 for a million connections. With 10,000 stops and 2.9 million connections in a day, building took about 0.2 s, an earliest arrival 25 ms, all that's reachable 25 ms, and a whole day's profile 0.1 s. With runs of 2 or of 99 connections, those were 0.5 s, 20 ms, 60 to 120 ms and 0.35 s (test/large.stet). A stopover takes as long as its two earliest arrivals. If the second can't be caught, it took 2 to 4 times that. One that finds a way doesn't read the part of the timetable that lies long after it arrives, whatever the change times.
+
+Even a short query takes time in proportion to the number of nodes. One leg among a million nodes took 20 to 42 ms, and among 1,000 it took 0.01 ms.
 
 ## What's proved
 These hold for every network and every time, up to the ends of Int's range. The proofs are checked for nodes that are Ints, Texts, and one type each of record, variant, tuple, list and optional.
@@ -124,9 +126,10 @@ These hold for every network and every time, up to the ends of Int's range. The 
 rules.stet defines a journey. The claims are on the functions in journeys.stet, network.stet, runs.stet, rides.stet, stopover.stet and search.stet, and proved.stet has the laws that compare two queries.
 
 ## What's only tested
-- Speed. test/large.stet fails if a query on one of its large networks, or building one with runs, takes more than 100 times as long as building it with none, or if 60,000 short queries on a long timetable do. That catches a new search for each departure in a profile, a run that's ridden again from each stop, a new search for each vehicle at a stopover, and a short query that reads the whole timetable. A query that's 20 times slower would pass. Those short queries all have a way soon after they ask. An earliest arrival that finds no way, or a profile with no way after its period, can read the rest of the timetable.
-- How ties are broken at a stopover when the earliest way on can't be caught, and so that the order of your connections and runs doesn't change a stopover's times or changes.
+- Speed. test/large.stet fails if a query on one of its large networks, or building one with runs, takes more than 100 times as long as building it with none, or if 60,000 short queries on a long timetable do. That catches a new search for each departure in a profile, a run that's ridden again from each stop, a new search for each vehicle at a stopover, and a short query that reads the whole timetable. A query that's 20 times slower would pass. Those short queries all have a way soon after they ask. An earliest arrival or a stopover that finds no way, or a profile with no way after its period, can read the rest of the timetable.
+- That a stopover isn't slowed by what lies long after it arrives. test/long_after.stet fails if adding 400,000 or 2 million such connections makes one take 10 times as long. It took up to 4 times as long, which is a few microseconds, mostly to bisect the longer lists.
+- Which halves you get, of those that arrive first, when the earliest way on from a stopover can't be caught. That includes the rule that the order of your connections and runs never changes a stopover's times, or the changes of either half.
 - The wording of the failures, and that a deadline which is left out is no limit.
-- That a program which imports the package can be released (test/importer.sh).
+- That a program which imports the package can be released, as can each example above, with or without `must only panic explicitly` (test/importer.sh).
 
 Every query is also compared with a brute-force list of all the journeys in small random networks, with and without runs and marks, and checked against a plain scan on large ones. Your build keeps 31 checks and one `panic` in this package, which `stet add` lists. It's proved here that none of them can fail, for the kinds of node that the proofs cover.
