@@ -304,13 +304,9 @@ fn Search.board_in_order(edit self, connections: [Size]) {
 
     if @network.can_board(connection) and @network.slot_of(connection) is some(slot) {
       proof slot_is_true(@network, connection)
-      spec earlier = self
       @ride_from(slot, none)
-      proof additions_add_up(old self, earlier, self, none)
     }
   }
-
-  proof still_boarded(old self, self)
 }
 
 // Boards each connection that leaves a stop at `ready` or later, unless it was taken before.
