@@ -132,4 +132,4 @@ rules.stet defines a journey. The claims are on the functions in journeys.stet, 
 - The wording of the failures, and that a deadline which is left out is no limit.
 - That a program which imports the package can be released, as can each example above, with or without `must only panic explicitly` (test/importer.sh).
 
-Every query is also compared with a brute-force list of all the journeys in small random networks, with and without runs and marks, and checked against a plain scan on large ones. Your build keeps 31 checks and one `panic` in this package, which `stet add` lists. It's proved here that none of them can fail, for the kinds of node that the proofs cover.
+Every query is also compared with a brute-force list of all the journeys in small random networks, with and without runs and marks, and checked against a plain scan on large ones. Your build keeps 35 checks and one `panic` in this package, which `stet add` lists. It's proved here that none of them can fail, for the kinds of node that the proofs cover.
