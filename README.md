@@ -91,13 +91,13 @@ demo/main.stet is a longer program that uses every query.
 
 - **A node** is a Text, an Int, or any other value that can be a Map's key and doesn't borrow, as a Str does. **A time** is any Int, in a unit of your choice. All bounds are inclusive.
 - **A connection** goes one way, and may take no time. List them in any order.
-- **A run** is the connections that one vehicle makes, in order, by their positions in your list. It may be empty, and a connection that's in no run is a run by itself. Going to the very next connection in a run is staying aboard. Any other step is a change, even within one run.
+- **A run** is the connections that one vehicle makes, in order, by their positions in your list. It may be empty, and a connection that's in no run is a run by itself. Going to the very next connection in a run is staying aboard. Any other step is a change, even within one run. So within one instant, a journey may board a vehicle at an earlier call than the one where it got off.
 - **Marks.** `with_runs` also takes `no_boarding` and `no_getting_off`, which are optional lists of positions. A journey can't begin with or change onto one of the first, and can't end with or change from one of the second. You can stay aboard through either. `can_board(position)` and `can_get_off(position)` read them back.
 - **A change time** applies to each change, but not at a journey's start or end. You can wait at a node for as long as you like.
 - **A journey** has `departs`, `arrives`, `duration()` and `legs`. Each leg is a position in your list of connections, so you can look up your own data by it, such as the vessel. Of journeys with the same times, you get one with the fewest changes. With a stopover, that goes for each half.
-- **A stopover** gets off and on again, so the marks apply there. The stay counts toward the change time. One that's shorter is neither refused nor stretched: you wait out the change time, or carry on with the same vehicle, even one that isn't the first to get there. A stay that would end after the largest time has no journey.
+- **A stopover** gets off and on again, so the marks apply there, even to a stay of 0 and to the same vehicle. The stay counts toward the change time, and isn't added to it. One that's shorter is neither refused nor stretched: you wait out the change time, or carry on with the same vehicle, even one that isn't the first to get there. A stay that would end after the largest time has no journey.
 - **A stopover's halves** are chosen from all the pairs that you can catch and that give you your stay. The second half arrives first, then leaves last, and then has the fewest changes. Of the pairs that are left, the first half is chosen in the same way. If the stay is at least the change time, that's the earliest arrival at `via`, joined to the earliest from there once the stay is over.
-- **A journey is worthwhile** unless another leaves no earlier and arrives sooner, or leaves later and arrives no later. That one may leave after the period.
+- **A journey is worthwhile** unless another leaves no earlier and arrives sooner, or leaves later and arrives no later. That one may leave after the period, so a profile may be empty although something leaves in it.
 - **Failures.** `Network.new` fails with `InvalidNetwork` if a change time is negative, or a connection arrives before it departs or names a node with no change time. So does `Network.with_runs`. That also fails with `InvalidRun`, which names the run and the connection, if a position isn't in your list or appears twice, or a connection doesn't leave from where the one before it arrives, or leaves before it arrives. It fails with `InvalidMark` if a mark's position isn't in your list. A query fails with `UnknownNode` if it names a node that isn't in the network, and `rides` and `changes` fail with `UnknownLeg` if a leg isn't. Otherwise `stop_over` fails with `InvalidStopover` if the stay is negative, or `via` is `from` or `to`.
 
 A search takes each connection at most once, and one search lists a whole profile. `earliest_arrival`, `profile` and each half of `stop_over` first make more of them to find out how far ahead to look, doubling that each time, so up to about 20 for a million connections. With 10,000 stops and 2.9 million connections in a day, building took about 0.2 s, an earliest arrival 25 ms, all that's reachable 25 ms, and a whole day's profile 0.1 s. With runs of 2 or of 99 connections, those were 0.5 s, 20 ms, 60 to 120 ms and 0.35 s (test/large.stet). A stopover takes as long as its two earliest arrivals. If the second can't be caught, it took 2 to 4 times that. One that finds a way doesn't read the part of the timetable that lies long after it arrives, whatever the change times.
