@@ -1,10 +1,11 @@
 import journeys { Connection, InvalidMark, InvalidRun, Network }
-import ./ferries { sailing }
+import ./timetables { sailing, timetable }
 
 fn two_ports(change_time: Int) -> Map<Text, Int> { Map.of_pairs([("a", 0), ("b", change_time)]) }
 
-fn refusal(change_times: Map<Text, Int>, connections: List<Connection<Text>>) -> Text? {
-  _ = Network.new(change_times, connections) catch e { return "{e}" }
+// Returns what a network is refused with, or none if it's built.
+fn refusal<E: Shown>(build: fn() -> Network<Text> fails E) -> Text? {
+  _ = build() catch e { return "{e}" }
   none
 }
 
@@ -13,34 +14,27 @@ test "a network keeps its connections in the order that they were listed" {
   expect Network.new(two_ports(0), listed).connections == listed
 }
 
-test "a network may be empty" { expect refusal(Map(), []) is none }
+test "a network may be empty" { expect refusal(() => Network.new(Map(), [])) is none }
 
 test "a negative change time is refused" {
-  expect refusal(two_ports(-1), []) == "the change time at b is negative"
+  expect refusal(() => Network.new(two_ports(-1), [])) == "the change time at b is negative"
 }
 
 test "a connection that goes back in time is refused" {
-  expect refusal(two_ports(0), [sailing("a", "b", 1, 2), sailing("b", "a", 5, 4)])
+  listed: List<Connection<Text>> = [sailing("a", "b", 1, 2), sailing("b", "a", 5, 4)]
+  expect refusal(() => Network.new(two_ports(0), listed))
     == "connection 1 arrives before it departs"
 }
 
 test "a connection from or to a node with no change time is refused" {
   stray = each(sailing("c", "a", 1, 2), sailing("a", "c", 1, 2))
-  expect refusal(two_ports(0), [stray]) == "connection 0 names c, which has no change time"
+  expect refusal(() => Network.new(two_ports(0), [stray]))
+    == "connection 0 names c, which has no change time"
 }
 
-// The ticket's case 7.
+// Connection 1 can follow 0 in a run, and 2 leaves too early to.
 fn with_runs(runs: List<List<Int>>) -> Network<Text> {
-  Network.with_runs(
-    Map.of_pairs([("A", 5), ("B", 5), ("C", 5)]),
-    [sailing("A", "B", 0, 10), sailing("B", "C", 11, 20), sailing("B", "C", 9, 18)],
-    runs,
-  )
-}
-
-fn run_refusal(runs: List<List<Int>>) -> Text? {
-  _ = with_runs(runs) catch e { return "{e}" }
-  none
+  timetable([sailing("A", "B", 0, 10), sailing("B", "C", 11, 20), sailing("B", "C", 9, 18)], runs)
 }
 
 test "a run may be empty or have one connection, and the network keeps its runs" {
@@ -49,21 +43,23 @@ test "a run may be empty or have one connection, and the network keeps its runs"
 
 test "a run with a position that isn't in the list is refused" {
   position = each(3, -1, Int.min_value(), Int.max_value())
-  expect run_refusal([[0, position]]) == "run 0 has connection {position}, which isn't in the list"
+  expect refusal(() => with_runs([[0, position]]))
+    == "run 0 has connection {position}, which isn't in the list"
 }
 
 test "a position that appears twice is refused, in one run or in two" {
-  expect run_refusal([[0, 1], [1]]) == "run 1 has connection 1, which is already in a run"
+  expect refusal(() => with_runs([[0, 1], [1]]))
+    == "run 1 has connection 1, which is already in a run"
   expect with_runs([[], [0, 0]]) fails InvalidRun { run: 1, connection: 0, fault: :repeated }
 }
 
 test "a run that jumps to another node is refused" {
-  expect run_refusal([[2, 1]])
+  expect refusal(() => with_runs([[2, 1]]))
     == "run 0 has connection 1, which doesn't leave from where the one before it arrives"
 }
 
 test "a run that leaves before it has arrived is refused" {
-  expect run_refusal([[0, 2]])
+  expect refusal(() => with_runs([[0, 2]]))
     == "run 0 has connection 2, which leaves before the one before it arrives"
 }
 

@@ -1,5 +1,5 @@
 import journeys { Journey, Network, UnknownNode }
-import ./ferries { ferries, sailing }
+import ./timetables { ferries, sailing }
 
 test "reachable gives the earliest arrival at each node, with no change time at either end" {
   expect ferries().reachable("port", 100)

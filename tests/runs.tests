@@ -1,23 +1,20 @@
 // Examples of staying aboard, worked out by hand.
 import journeys { Connection, Journey, Network, UnknownLeg }
-import ./ferries { sailing }
-
-// Every change time is 5.
-fn change_times() -> Map<Text, Int> { Map.of(["A", "B", "C", "D", "E"], node => (node, 5)) }
+import ./timetables { change_times, sailing, timetable }
 
 fn arrivals(network: Network<Text>, from: Text) -> Text {
   network.reachable(from, 0).map((node, arrives) => "{node} {arrives}").join(", ")
 }
 
 // Describes the rides of the earliest arrival, for something that's ready at 0.
-fn rides(network: Network<Text>, from: Text, to: Text) -> List<Text> {
+fn earliest_rides(network: Network<Text>, from: Text, to: Text) -> List<Text> {
   journey = network.earliest_arrival(from, to, 0) else return []
   network.rides(journey).map(ride => {
     "{ride.from} {ride.departs} to {ride.to} {ride.arrives} by {ride.legs}"
   })
 }
 
-fn changes(network: Network<Text>, from: Text, to: Text) -> Size? {
+fn earliest_changes(network: Network<Text>, from: Text, to: Text) -> Size? {
   network.changes(try network.earliest_arrival(from, to, 0))
 }
 
@@ -30,24 +27,19 @@ test "staying aboard needs no change time, however long that is" {
   times["B"] = each(5, Int.max_value())
   network = Network.with_runs(times, tight_change(), [[0, 1]])
   expect network.earliest_arrival("A", "C", 0) == Journey { departs: 0, arrives: 20, legs: [0, 1] }
-  expect changes(network, "A", "C") == 0
-  expect rides(network, "A", "C") == ["A 0 to C 20 by [0, 1]"]
+  expect earliest_changes(network, "A", "C") == 0
+  expect earliest_rides(network, "A", "C") == ["A 0 to C 20 by [0, 1]"]
 }
 
 test "with no run, the same step is a change" {
-  network = each(
-    Network.new(change_times(), tight_change()),
-    Network.with_runs(change_times(), tight_change(), []),
-  )
-
+  network = each(Network.new(change_times(), tight_change()), timetable(tight_change()))
   expect network.earliest_arrival("A", "C", 0) == Journey { departs: 0, arrives: 39, legs: [0, 2] }
-  expect changes(network, "A", "C") == 1
-  expect rides(network, "A", "C") == ["A 0 to B 10 by [0]", "B 30 to C 39 by [2]"]
+  expect earliest_changes(network, "A", "C") == 1
+  expect earliest_rides(network, "A", "C") == ["A 0 to B 10 by [0]", "B 30 to C 39 by [2]"]
 }
 
 fn overtaken_bus() -> Network<Text> {
-  Network.with_runs(
-    change_times(),
+  timetable(
     [
       sailing("A", "B", 2, 8),
       sailing("A", "B", 0, 10),
@@ -63,15 +55,14 @@ test "one can stay aboard through a node that something else gets to sooner" {
   network = overtaken_bus()
   expect arrivals(network, "A") == "A 0, B 8, C 20, D 35"
   expect network.earliest_arrival("A", "D", 0)?.legs == [1, 2, 4]
-  expect changes(network, "A", "D") == 1
-  expect rides(network, "A", "D") == ["A 0 to C 20 by [1, 2]", "C 25 to D 35 by [4]"]
+  expect earliest_changes(network, "A", "D") == 1
+  expect earliest_rides(network, "A", "D") == ["A 0 to C 20 by [1, 2]", "C 25 to D 35 by [4]"]
   expect network.latest_departure("A", "C", 20)?.departs == 0
   expect network.earliest_arrival("A", "C", 1) is none
 }
 
 test "of journeys with the same times, every query prefers fewer changes to fewer legs" {
-  network = Network.with_runs(
-    change_times(),
+  network = timetable(
     [
       sailing("A", "E", 0, 10),
       sailing("E", "D", 15, 30),
@@ -97,21 +88,15 @@ test "one can stay aboard where one can't get on or off" {
     sailing("B", "E", 20, 25),
   ]
 
-  network = Network.with_runs(
-    change_times(),
-    connections,
-    [[0, 1, 2]],
-    no_boarding: [2],
-    no_getting_off: [0],
-  )
+  network = timetable(connections, [[0, 1, 2]], no_boarding: [2], no_getting_off: [0])
   expect arrivals(network, "A") == "A 0, C 20, D 30"
   expect arrivals(network, "B") == "B 0, C 20, D 30, E 25"
   expect arrivals(network, "C") == "C 0"
 }
 
 test "a connection that's in no run can be marked too" {
-  no_boarding = Network.with_runs(change_times(), tight_change(), [], no_boarding: [2])
-  no_getting_off = Network.with_runs(change_times(), tight_change(), [], no_getting_off: [2])
+  no_boarding = timetable(tight_change(), no_boarding: [2])
+  no_getting_off = timetable(tight_change(), no_getting_off: [2])
   expect arrivals(each(no_boarding, no_getting_off), "A") == "A 0, B 10"
 }
 
@@ -120,12 +105,12 @@ fn out_and_back() -> List<Connection<Text>> {
 }
 
 test "a run that comes back to the origin is boarded the second time" {
-  network = Network.with_runs(change_times(), out_and_back(), [[0, 1, 2]])
+  network = timetable(out_and_back(), [[0, 1, 2]])
   expect network.profile("A", "C", 0, 60) == [Journey { departs: 10, arrives: 20, legs: [2] }]
 }
 
 test "if it can't be boarded the second time, the journey goes out and back" {
-  network = Network.with_runs(change_times(), out_and_back(), [[0, 1, 2]], no_boarding: [2])
+  network = timetable(out_and_back(), [[0, 1, 2]], no_boarding: [2])
   long_way = Journey { departs: 0, arrives: 20, legs: [0, 1, 2] }
   expect network.profile("A", "C", 0, 60) == [long_way]
   expect network.quickest("A", "C", 0) == long_way and long_way.duration() == 20
@@ -146,8 +131,8 @@ test "going back to the start of a run is a change" {
   expect arrivals(instant_loop(5), "C") == "A 7, C 0"
   expect arrivals(instant_loop(0), "C") == "A 7, B 7, C 0"
   expect instant_loop(0).earliest_arrival("C", "B", 0)?.legs == [2, 0]
-  expect changes(instant_loop(0), "C", "B") == 1
-  expect rides(instant_loop(0), "C", "B") == ["C 7 to A 7 by [2]", "A 7 to B 7 by [0]"]
+  expect earliest_changes(instant_loop(0), "C", "B") == 1
+  expect earliest_rides(instant_loop(0), "C", "B") == ["C 7 to A 7 by [2]", "A 7 to B 7 by [0]"]
 }
 
 test "skipping part of a run is a change" {
@@ -158,7 +143,7 @@ test "skipping part of a run is a change" {
     sailing("B", "D", 3, 4),
   ]
 
-  network = Network.with_runs(change_times(), connections, [[0, 1, 2, 3]])
+  network = timetable(connections, [[0, 1, 2, 3]])
   expect network.earliest_arrival("A", "D", 0)?.legs == [0, 1, 2, 3]
 }
 

@@ -1,27 +1,20 @@
 // Examples of stopping over, worked out by hand.
-import journeys { Connection, InvalidStopover, Journey, Network, UnknownNode }
-import ./ferries { sailing }
+import journeys { Connection, InvalidStopover, Journey, Network, StopoverJourney, UnknownNode }
+import ./timetables { sailing, timetable }
 
-// Every change time is 5.
-fn timetable(
-  take connections: List<Connection<Text>>,
-  take runs: List<List<Int>> = [],
-  no_boarding: [Int] = [],
-  no_getting_off: [Int] = [],
-) -> Network<Text> {
-  change_times = Map.of(["A", "B", "C", "D", "E"], node => (Text(node), 5))
-  Network.with_runs(change_times, connections, runs, no_boarding, no_getting_off)
-}
-
-// Describes the journey from A.
-fn plan(network: Network<Text>, via: Text, to: Text, stay: Int, ready: Int = 0) -> Text {
-  found = network.stop_over("A", via, to, ready, stay) else return "none"
+fn describe(answer: StopoverJourney?) -> Text {
+  found = answer else return "none"
   Journey { departs, arrives, legs } = found.journey
   "{departs} to {arrives} by {legs}, ashore {found.arrives_at_stopover} to {found.leaves_stopover}"
 }
 
+// Describes the journey from A.
+fn plan(network: Network<Text>, via: Text, to: Text, stay: Int, ready: Int = 0) -> Text {
+  describe(network.stop_over("A", via, to, ready, stay))
+}
+
 // Returns the changes of the journey from A, and the legs of each ride.
-fn rides(network: Network<Text>, via: Text, to: Text, stay: Int) -> Text {
+fn changes_and_rides(network: Network<Text>, via: Text, to: Text, stay: Int) -> Text {
   journey = network.stop_over("A", via, to, 0, stay)?.journey else return "none"
   "{network.changes(journey)} in {network.rides(journey).map(ride => ride.legs)}"
 }
@@ -37,7 +30,7 @@ fn two_onward() -> Network<Text> {
 
 test "the stay decides which connection goes on" {
   expect plan(two_onward(), "B", "C", 60) == "0 to 80 by [0, 2], ashore 10 to 70"
-  expect rides(two_onward(), "B", "C", 60) == "1 in [[0], [2]]"
+  expect changes_and_rides(two_onward(), "B", "C", 60) == "1 in [[0], [2]]"
   expect plan(two_onward(), "B", "C", 10) == "0 to 30 by [0, 1], ashore 10 to 20"
   expect plan(two_onward(), "B", "C", 61) == "none"
 }
@@ -65,7 +58,7 @@ test "a stopover leaves one run and joins another" {
 
   network = timetable(connections, [[0, 1, 2], [3, 4]])
   expect plan(network, "C", "E", 20) == "0 to 70 by [0, 1, 3, 4], ashore 20 to 50"
-  expect rides(network, "C", "E", 20) == "1 in [[0, 1], [3, 4]]"
+  expect changes_and_rides(network, "C", "E", 20) == "1 in [[0, 1], [3, 4]]"
 }
 
 test "the marks apply at a stopover" {
@@ -84,7 +77,7 @@ test "the marks apply at a stopover" {
 test "a vehicle that waits out the stay is one ride" {
   network = timetable([sailing("A", "B", 0, 10), sailing("B", "C", 100, 110)], [[0, 1]])
   expect plan(network, "B", "C", 60) == "0 to 110 by [0, 1], ashore 10 to 100"
-  expect rides(network, "B", "C", 60) == "0 in [[0, 1]]"
+  expect changes_and_rides(network, "B", "C", 60) == "0 in [[0, 1]]"
   expect plan(network, "B", "C", Int.max_value()) == "none"
   expect plan(network, "C", "B", 60) == "none"
 }
@@ -189,10 +182,9 @@ fn expect_in_any_order(connections: [Connection<Text>], runs: [List<Int>], expec
   if each(false, true) { moved.reverse() }
   network = timetable(order.map(at => connections[at]), moved)
 
-  found = network.stop_over("A", "B", "C", 0, 1) else panic("there's a way")
-  Journey { departs, arrives, legs } = found.journey
-  ashore = "{found.arrives_at_stopover} to {found.leaves_stopover}"
-  expect "{departs} to {arrives} by {legs.map(leg => order[leg])}, ashore {ashore}" == expected
+  var found = network.stop_over("A", "B", "C", 0, 1) else panic("there's a way")
+  for edit leg in found.journey.legs { leg = order[leg] }
+  expect describe(found) == expected
 }
 
 test "of two vehicles that go on together, the one that needs no change to reach is taken" {
@@ -205,7 +197,7 @@ test "of two vehicles that go on together, the one that needs no change to reach
   ]
 
   expect_in_any_order(connections, [[0, 4], [2, 3]], "0 to 20 by [0, 4], ashore 10 to 13")
-  expect rides(timetable(connections, [[0, 4], [2, 3]]), "B", "C", 1) == "0 in [[0, 4]]"
+  expect changes_and_rides(timetable(connections, [[0, 4], [2, 3]]), "B", "C", 1) == "0 in [[0, 4]]"
 }
 
 test "of two vehicles that go on together, the one that gets to the stopover first is taken" {

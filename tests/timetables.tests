@@ -1,4 +1,4 @@
-// A small timetable for examples that are worked out by hand.
+// Small timetables for the examples that are worked out by hand.
 import journeys { Connection, Network }
 
 pub fn sailing(from: Text, to: Text, departs: Int, arrives: Int) -> Connection<Text> {
@@ -15,4 +15,17 @@ pub fn ferries() -> Network<Text> {
     sailing("port", "isle", 300, 340),  // 5: direct and fast
     sailing("rock", "port", 0, 50),     // 6: nothing goes the other way
   ])
+}
+
+// The nodes A to E, each with a change time of 5.
+pub fn change_times() -> Map<Text, Int> { Map.of(["A", "B", "C", "D", "E"], node => (node, 5)) }
+
+// Builds a network among those nodes.
+pub fn timetable(
+  take connections: List<Connection<Text>>,
+  take runs: List<List<Int>> = [],
+  no_boarding: [Int] = [],
+  no_getting_off: [Int] = [],
+) -> Network<Text> {
+  Network.with_runs(change_times(), connections, runs, no_boarding, no_getting_off)
 }
