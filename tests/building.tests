@@ -1,5 +1,5 @@
 import journeys { Connection, InvalidMark, InvalidRun, Network }
-import ./timetables { sailing, timetable }
+import ./timetables { change_times, sailing, timetable }
 
 fn two_ports(change_time: Int) -> Map<Text, Int> { Map.of_pairs([("a", 0), ("b", change_time)]) }
 
@@ -81,4 +81,20 @@ test "a mark on a position that isn't in the list is refused" {
     connection,
   ]) fails InvalidMark { connection }
   expect "{InvalidMark { connection: 7 }}" == "connection 7 is marked, but isn't in the list"
+}
+
+// Builds a network with one connection, which leaves A for B at 5, and one run.
+fn one_sailing(change_time_at_b: Int, arrives: Int, run: Int, no_boarding: [Int]) -> Network<Text> {
+  var times = change_times()
+  times["B"] = change_time_at_b
+  Network.with_runs(times, [sailing("A", "B", 5, arrives)], [[run]], no_boarding)
+}
+
+test "a network is refused for a change time, then a connection, then a run, and then a mark" {
+  expect refusal(() => one_sailing(-1, 4, 7, [9])) == "the change time at B is negative"
+  expect refusal(() => one_sailing(5, 4, 7, [9])) == "connection 0 arrives before it departs"
+  expect refusal(() => one_sailing(5, 6, 7, [9]))
+    == "run 0 has connection 7, which isn't in the list"
+  expect refusal(() => one_sailing(5, 6, 0, [9])) == "connection 9 is marked, but isn't in the list"
+  expect refusal(() => one_sailing(5, 6, 0, [])) is none
 }

@@ -1,5 +1,5 @@
 import journeys { Journey, Network, UnknownNode }
-import ./timetables { ferries, sailing }
+import ./timetables { ferries, sailing, timetable }
 
 test "reachable gives the earliest arrival at each node, with no change time at either end" {
   expect ferries().reachable("port", 100)
@@ -101,4 +101,21 @@ test "a query about an unknown node fails" {
   expect ferries().profile(from, to, 0, 9) fails UnknownNode { node: "moon" }
   expect ferries().quickest(from, to, 0) fails UnknownNode { node: "moon" }
   expect "{UnknownNode<Text> { node: "moon" }}" == "moon isn't in the network"
+}
+
+test "a round trip is in no profile, and a period that ends before it starts has nothing in it" {
+  network = timetable([sailing("A", "B", 0, 10), sailing("B", "A", 15, 20)])
+  expect network.profile("A", "A", 0, 30).is_empty()
+  expect network.quickest("A", "A", 0, 30) == Journey { departs: 0, arrives: 0, legs: [] }
+  expect network.quickest("A", "A", 1, 0) is none
+  expect network.profile("A", "B", 1, 0).is_empty()
+}
+
+test "times may be negative, and a connection that's listed twice gives one journey" {
+  twice = sailing("A", "B", -30, -20)
+  network = timetable([twice, twice, sailing("B", "C", -15, -5)])
+  only = Journey { departs: -30, arrives: -5, legs: [0, 2] }
+  expect network.profile("A", "C", -100, 0) == [only]
+  expect only.duration() == 25 and network.changes(only) == 1
+  expect network.latest_departure("A", "C", -6) is none
 }

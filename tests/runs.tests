@@ -159,3 +159,19 @@ test "a journey with a leg that isn't in the network has no rides to list" {
   expect overtaken_bus().changes(stray) fails UnknownLeg { leg: 5 }
   expect "{UnknownLeg { leg: 5 }}" == "connection 5 isn't in the network"
 }
+
+test "one can stay aboard from a node to itself, to get off where that's allowed" {
+  network =
+    timetable([sailing("A", "B", 0, 10), sailing("B", "B", 10, 12)], [[0, 1]], no_getting_off: [0])
+  expect network.earliest_arrival("A", "B", 0) == Journey { departs: 0, arrives: 12, legs: [0, 1] }
+  expect earliest_changes(network, "A", "B") == 0
+}
+
+test "a journey that's made by hand has rides, even if it can't be caught" {
+  network = timetable([sailing("A", "B", 0, 10), sailing("B", "C", 11, 20)])
+  expect network.earliest_arrival("A", "C", 0) is none
+
+  by_hand = Journey { departs: 0, arrives: 20, legs: [0, 1] }
+  expect network.rides(by_hand).map(ride => ride.legs) == [[0], [1]]
+  expect network.changes(by_hand) == 1
+}

@@ -61,6 +61,25 @@ test "a stopover leaves one run and joins another" {
   expect changes_and_rides(network, "C", "E", 20) == "1 in [[0, 1], [3, 4]]"
 }
 
+test "a journey may pass through its destination on the way to its stopover" {
+  network =
+    timetable([sailing("A", "C", 0, 5), sailing("C", "B", 10, 15), sailing("B", "C", 30, 35)])
+  expect plan(network, "B", "C", 10) == "0 to 35 by [0, 1, 2], ashore 15 to 30"
+  expect changes_and_rides(network, "B", "C", 10) == "2 in [[0], [1], [2]]"
+}
+
+test "the first half arrives first, although a later vehicle would save a change" {
+  connections: List<Connection<Text>> = [
+    sailing("A", "B", 0, 8),
+    sailing("A", "B", 0, 10),
+    sailing("B", "C", 20, 30),
+  ]
+
+  network = timetable(connections, [[1, 2]])
+  expect plan(network, "B", "C", 5) == "0 to 30 by [0, 2], ashore 8 to 20"
+  expect changes_and_rides(network, "B", "C", 5) == "1 in [[0], [2]]"
+}
+
 test "the marks apply at a stopover" {
   connections: List<Connection<Text>> = [
     sailing("A", "B", 0, 10),
@@ -259,4 +278,18 @@ test "the second half that leaves last comes before the first half" {
   ]
 
   expect_in_any_order(connections, [[0, 2], [1, 3]], "1 to 20 by [1, 3], ashore 12 to 14")
+}
+
+test "a second half that gets part of the way sooner gains nothing by it" {
+  connections: List<Connection<Text>> = [
+    sailing("A", "B", 0, 10),
+    sailing("A", "B", 1, 12),
+    sailing("B", "D", 13, 15),
+    sailing("B", "D", 13, 14),
+    sailing("D", "C", 20, 30),
+  ]
+
+  expect_in_any_order(connections, [[0, 2], [1, 3]], "0 to 30 by [0, 2, 4], ashore 10 to 13")
+  network = timetable(connections, [[0, 2], [1, 3]])
+  expect changes_and_rides(network, "B", "C", 1) == "1 in [[0, 2], [4]]"
 }
