@@ -1,6 +1,7 @@
 // Checks that the answers don't depend on what type the nodes are.
 import journeys { Connection, Journey, Network, UnknownNode }
-import ./model { World, make_world }
+import ./model { World }
+import ./worlds { make_world }
 
 data Berth { port: Text, number: u8 }
 type Station = ground(Text) | satellite(Int) | relay
@@ -43,7 +44,7 @@ fn all_answers<Node: Key + Copy + Owned>(world: World, names: [Node]) -> List<An
   }
 }
 
-// Expects the same answers as with numbers for nodes, which model.tests checks. `stranger` is a
+// Expects the same answers as with numbers for nodes, which the model checks. `stranger` is a
 // name that the network doesn't have.
 fn expect_same_answers<Node: Key + Copy + Owned>(seed: u64, names: [Node], stranger: Node) {
   world = make_world(seed)
