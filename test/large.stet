@@ -1,47 +1,44 @@
 // Runs each query on large networks, and checks the answers and how long they took.
 import journeys { Connection, Network }
 import random
+import ./speed { Stopwatch, change_times_by, confirm, confirm_speed, headway, line, line_end }
 
 const day = 86_400
 const side = 100
 
 // A query may take this many times as long as building its network, which allows for the speed of
-// the machine. The slowest takes about 3 times as long, and one that takes connections again takes
-// thousands.
+// the machine. Most take under 3 times as long. The stopovers among 200,000 vehicles have taken up
+// to 10 times as long, and a query that takes connections again takes thousands.
 const builds_per_query = 100
 
 fn timed<T, E>(label: Str, limit: Duration, work: fn() -> T fails E) -> T fails E {
-  start = Clock.monotonic()
+  watch = Stopwatch.start()
   answer = work()
-  took = Clock.monotonic() - start
+  took = watch.elapsed()
   Console.print("  {label}: {took}")
-  if took > limit { panic("that was too slow") }
+  confirm_speed(took, limit)
   answer
 }
 
 // Returns a network, and how long a query on it may take. That's set by building it with no runs,
 // and it's also the limit for building it with them.
 fn build(
-  take changes: Map<Int, Int>,
+  take change_times: Map<Int, Int>,
   take connections: List<Connection<Int>>,
   take runs: List<List<Int>> = [],
 ) -> (Network<Int>, Duration) {
-  start = Clock.monotonic()
-  network = Network.new(changes, connections)
-  took = Clock.monotonic() - start
+  watch = Stopwatch.start()
+  network = Network.new(change_times, connections)
+  took = watch.elapsed()
   Console.print("  build: {took}")
   limit = took * builds_per_query
   if runs.is_empty() { return (network, limit) }
 
-  with_runs = Network.with_runs(network.change_times, network.connections, runs)
-  took_again = Clock.monotonic() - start - took
-  Console.print("  build with runs: {took_again}")
-  if took_again > limit { panic("that was too slow") }
-  (with_runs, limit)
-}
+  with_runs = timed("build with runs", limit, () => {
+    Network.with_runs(network.change_times, network.connections, runs)
+  })
 
-fn confirm(holds: Bool, what: Str) {
-  if not holds { panic("wrong answer: {what}") }
+  (with_runs, limit)
 }
 
 // A day of a square grid of stops, with a service each way between neighbors every 10 to 30
@@ -75,12 +72,12 @@ fn city() -> List<Connection<Int>> {
 // the connections, in order of departure, and the runs.
 fn bus_city(length: Int) -> (List<Connection<Int>>, List<List<Int>>) {
   var rng = random.new(2), calls = List<(Connection<Int>, Size)>(), runs = List<List<Int>>()
-  for line in 0..side {
+  for route in 0..side {
     for (start, stride) in [
-      (line * side, 1),
-      (line * side + side - 1, -1),
-      (line, side),
-      (line + side * (side - 1), -side),
+      (route * side, 1),
+      (route * side + side - 1, -1),
+      (route, side),
+      (route + side * (side - 1), -side),
     ] {
       for first in 0..side - 1 by length {
         var leaves = rng.below(600)
@@ -125,10 +122,6 @@ fn scan(network: Network<Int>, run_of: [Size?], from: Int, ready: Int) -> Map<In
   arrivals
 }
 
-fn change_times(count: Size, time_at: fn(Int) -> Int) -> Map<Int, Int> {
-  Map.of_pairs(List.filled_by(count, node => (Int(node), time_at(node))))
-}
-
 // Goes out and back, with an hour's stay.
 fn try_day_trip(network: Network<Int>, limit: Duration, home: Int, via: Int, ready: Int) {
   (first, second) = timed("two earliest arrivals", limit, () => {
@@ -144,13 +137,13 @@ fn try_city(take connections: List<Connection<Int>>, take runs: List<List<Int>>)
   Console.print(
     "A city of {side * side} stops, {connections.size} connections and {runs.size} runs"
   )
-  changes = change_times(side * side, stop => stop % 4 * 40)
+  change_times = change_times_by(side * side, stop => stop % 4 * 40)
   var run_of = List<Size?>.filled(connections.size, none)
   for run, positions in runs {
     for position in positions { run_of[position] = run }
   }
 
-  (network, limit) = build(changes, connections, runs)
+  (network, limit) = build(change_times, connections, runs)
 
   (from, to, ready) = (30 * side + 30, 50 * side + 50, day / 4)
   plain = timed("plain scan", limit, () => scan(network, run_of, from, ready))
@@ -188,7 +181,7 @@ fn try_instant_chain() {
     arrives: 7,
   })
 
-  (network, limit) = build(change_times(count + 1, _ => 0), connections)
+  (network, limit) = build(change_times_by(count + 1, _ => 0), connections)
   journey = timed("earliest_arrival", limit, () => network.earliest_arrival(0, count, 0))
   confirm(journey?.legs.size == count, "the chain's legs")
   confirm(
@@ -207,7 +200,7 @@ fn try_busy_hub() {
     connections.push(Connection { from: 1, to: time + 2, departs: count, arrives: count })
   }
 
-  (network, limit) = build(change_times(count + 2, _ => 0), connections)
+  (network, limit) = build(change_times_by(count + 2, _ => 0), connections)
   profile = timed("profile", limit, () => network.profile(0, 1, 0, count))
   confirm(profile.size == count, "the hub's profile")
   quickest = timed("quickest", limit, () => network.quickest(0, 1, 0))
@@ -218,8 +211,8 @@ fn try_busy_hub() {
   confirm(to_spoke.map(journey => journey.departs) == [count - 1], "the spoke's profile")
 }
 
-// The ticket's case 8. With no change time, the run can also be boarded again at every node, and a
-// search that then rode it to the end again would take minutes.
+// One vehicle goes the whole way. With no change time, its run can also be boarded again at every
+// node, and a search that then rode it to the end again would take minutes.
 fn try_long_run(change_time: Int) {
   count = 200_000
   Console.print("One run of {count} connections, with a change time of {change_time}")
@@ -230,8 +223,8 @@ fn try_long_run(change_time: Int) {
     arrives: 2 * i + 1,
   })
 
-  start = Clock.monotonic()
-  (network, limit) = build(change_times(count + 1, _ => change_time), connections, [
+  watch = Stopwatch.start()
+  (network, limit) = build(change_times_by(count + 1, _ => change_time), connections, [
     List.filled_by(count, i => Int(i)),
   ])
   found = timed("earliest_arrival", limit, () => network.earliest_arrival(0, count, 0))
@@ -239,7 +232,7 @@ fn try_long_run(change_time: Int) {
   confirm(journey.arrives == 399_999 and journey.legs.size == count, "the run's journey")
   rides = timed("rides", limit, () => network.rides(journey))
   confirm(rides.size == 1 and rides[0].legs == journey.legs, "the run's one ride")
-  if Clock.monotonic() - start > 10s { panic("that was too slow") }
+  confirm_speed(watch.elapsed(), 10s)
 }
 
 // Each earlier departure joins the run one node further back, so a profile that rode on to the end
@@ -260,7 +253,7 @@ fn try_feeders() {
   }
 
   (network, limit) =
-    build(change_times(count + 2, _ => 5), connections, [List.filled_by(count, i => Int(i))])
+    build(change_times_by(count + 2, _ => 5), connections, [List.filled_by(count, i => Int(i))])
   profile = timed("profile", limit, () => network.profile(origin, count, 0, count))
   confirm(profile.size == 1 and profile[0].legs == [2 * count - 1, count - 1], "the last feeder")
 }
@@ -283,8 +276,8 @@ fn try_crowded_stopover() {
   }
 
   connections.push(Connection { from: via, to, departs: 1, arrives: 1 })
-  changes = change_times(count + 3, node => if node == via { Int.max_value() } else { 0 })
-  (network, limit) = build(changes, connections, runs)
+  change_times = change_times_by(count + 3, node => if node == via { Int.max_value() } else { 0 })
+  (network, limit) = build(change_times, connections, runs)
   answer = timed("stop_over", limit, () => network.stop_over(0, via, to, 0, 1))
   found = answer else panic("each vehicle goes there")
   confirm(found.journey.arrives == 2 * count + 1, "the last vehicle")
@@ -303,7 +296,7 @@ fn try_joined_vehicles() {
     connections.push(Connection { from: 1, to: 2, departs: count, arrives: count })
   }
 
-  (network, limit) = build(change_times(3, _ => Int.max_value()), connections, runs)
+  (network, limit) = build(change_times_by(3, _ => Int.max_value()), connections, runs)
   found = timed("stop_over", limit, () => network.stop_over(0, 1, 2, 0, 1))
   confirm(found?.journey.legs == [count, count + 1], "the first vehicle to the stopover")
 }
@@ -311,35 +304,25 @@ fn try_joined_vehicles() {
 // A query about a short time would be hundreds of times slower if it read the rest of the
 // timetable.
 fn try_long_timetable(are_runs_listed: Bool) {
-  (stops, runs, queries) = (10, 200_000, 10_000)
-  Console.print("{queries} short queries of each kind, on a line with {runs} runs")
-  listed = List.filled_by(
-    if are_runs_listed { runs } else { 0 },
-    run => List.filled_by(stops, at => run * stops + at),
-  )
-  var connections = List<Connection<Int>>()
-  for run in 0..runs {
-    for from in 0..stops {
-      departs = run * 100 + from
-      connections.push(Connection { from, to: from + 1, departs, arrives: departs + 1 })
-    }
-  }
-
-  (network, limit) = build(change_times(stops + 1, _ => 0), connections, listed)
-  start = Clock.monotonic()
-  for run in 0..runs by runs / queries {
-    (departs, arrives) = (run * 100, run * 100 + stops)
-    journey = network.earliest_arrival(0, stops, departs) else panic("there's a run then")
+  (run_count, queries) = (200_000, 10_000)
+  Console.print("{queries} short queries of each kind, on a line with {run_count} runs")
+  (connections, runs) = line(run_count, gap: 1)
+  change_times = change_times_by(line_end + 1, _ => 0)
+  (network, limit) = build(change_times, connections, if are_runs_listed { runs } else { [] })
+  watch = Stopwatch.start()
+  for run in 0..run_count by run_count / queries {
+    (departs, arrives) = (run * headway, run * headway + line_end)
+    journey = network.earliest_arrival(0, line_end, departs) else panic("there's a run then")
     confirm(journey.departs == departs and journey.arrives == arrives, "the run's times")
-    confirm(network.latest_departure(0, stops, arrives) == journey, "the run's latest departure")
-    confirm(network.quickest(0, stops, departs, arrives) == journey, "the run's quickest journey")
-    confirm(network.profile(0, stops, departs, arrives) == [journey], "the run's profile")
-    confirm(network.reachable(0, departs, arrives).size == stops + 1, "the run's stops")
-    confirm(network.stop_over(0, 1, stops, departs, 0)?.journey == journey, "the run's stopover")
-    if Clock.monotonic() - start > limit { panic("that was too slow") }
+    confirm(network.latest_departure(0, line_end, arrives) == journey, "the latest departure")
+    confirm(network.quickest(0, line_end, departs, arrives) == journey, "the quickest journey")
+    confirm(network.profile(0, line_end, departs, arrives) == [journey], "the run's profile")
+    confirm(network.reachable(0, departs, arrives).size == line_end + 1, "the run's stops")
+    confirm(network.stop_over(0, 1, line_end, departs, 0)?.journey == journey, "the stopover")
+    confirm_speed(watch.elapsed(), limit)
   }
 
-  Console.print("  all of them: {Clock.monotonic() - start}")
+  Console.print("  all of them: {watch.elapsed()}")
 }
 
 fn main() {

@@ -1,6 +1,7 @@
 // Checks that a stopover isn't slowed by the part of the timetable that lies long after it arrives.
 import journeys { Connection, Journey, Network, StopoverJourney }
 import random
+import ./speed { Stopwatch, change_times_by, confirm, confirm_speed, line, line_end }
 
 // A query may take this many times as long once that part is added. Bisecting the longer lists
 // takes up to 4 times as long, and reading them takes thousands.
@@ -10,39 +11,33 @@ const slowdown_allowed = 10
 fn least_time<E>(work: fn() fails E) -> Duration fails E {
   var least = 1h
   for _ in 0..20 {
-    start = Clock.monotonic()
+    watch = Stopwatch.start()
     work()
-    least = min(least, Clock.monotonic() - start)
+    least = min(least, watch.elapsed())
   }
 
   least
 }
 
 // Nobody may change at node 5, and the fastest way on from there is in no run.
-fn line(run_count: Size) -> Network<Int> {
-  var connections = List.filled_by(run_count * 10, at => {
-    (run, from) = (at / 10, at % 10)
-    departs = 100 * run + 3 * from
-    Connection<Int> { from, to: from + 1, departs, arrives: departs + 1 }
-  })
-
-  connections.push(Connection { from: 5, to: 10, departs: 15, arrives: 16 })
-  change_times =
-    List.filled_by(11, node => (Int(node), if node == 5 { Int.max_value() } else { 0 }))
-  runs = List.filled_by(run_count, run => List.filled_by(10, at => run * 10 + at))
-  Network.with_runs(Map.of_pairs(change_times), connections, runs)
+fn line_with_no_changing(run_count: Size) -> Network<Int> {
+  (in_runs, runs) = line(run_count, gap: 3)
+  fastest = Connection<Int> { from: 5, to: line_end, departs: 15, arrives: 16 }
+  change_times = change_times_by(line_end + 1, node => if node == 5 { Int.max_value() } else { 0 })
+  Network.with_runs(change_times, in_runs + [fastest], runs)
 }
 
-fn time_first_run(network: Network<Int>) -> Duration {
+fn time_first_run(run_count: Size) -> Duration {
+  network = line_with_no_changing(run_count)
   expected = StopoverJourney {
-    journey: Journey { departs: 0, arrives: 28, legs: List.filled_by(10, leg => leg) },
+    journey: Journey { departs: 0, arrives: 28, legs: List.filled_by(line_end, leg => leg) },
     arrives_at_stopover: 13,
     leaves_stopover: 15,
   }
 
   least_time(() => {
     for _ in 0..10 {
-      if network.stop_over(0, 5, 10, 0, 1) != expected { panic("wrong answer") }
+      confirm(network.stop_over(0, 5, line_end, 0, 1) == expected, "the first run")
     }
   })
 }
@@ -58,7 +53,7 @@ type Later = spread_out | at_one_instant | on_an_early_vehicle
 fn draw_network(seed: u64, later: Later, count: Size) -> Network<Int> {
   var rng = random.new(seed), vehicles = List<List<Connection<Int>>>()
   choices = [0, 3, 2 * long_after, Int.max_value()]
-  change_times = List.filled_by(node_count, node => (Int(node), choices[rng.below(choices.size)]))
+  change_times = change_times_by(node_count, _ => choices[rng.below(choices.size)])
   for _ in 0..8 {
     start = Connection<Int> {
       from: 0,
@@ -90,7 +85,7 @@ fn draw_network(seed: u64, later: Later, count: Size) -> Network<Int> {
     connections.extend(calls)
   }
 
-  Network.with_runs(Map.of_pairs(change_times), connections, runs)
+  Network.with_runs(change_times, connections, runs)
 }
 
 fn draw_next(edit rng: random.Rng, from: Int, departs: Int, takes: Int) -> Connection<Int> {
@@ -123,35 +118,27 @@ fn time_queries(network: Network<Int>, queries: [Query]) -> Duration {
   least_time(() => {
     for Query { from, via, to, stay, arrives } in queries {
       found = network.stop_over(from, via, to, 0, stay)
-      if found?.journey.arrives != arrives { panic("wrong answer") }
+      confirm(found?.journey.arrives == arrives, "a stopover's arrival")
     }
   })
 }
 
-// Returns whether the queries kept their speed.
-fn compare(label: Str, short: Duration, long: Duration) -> Bool {
+fn compare(label: Str, short: Duration, long: Duration) {
   Console.print("{label}: {short} on a short timetable, and {long} on a long one")
-  long <= short * slowdown_allowed
+  confirm_speed(long, short * slowdown_allowed)
 }
 
 fn main() {
-  var verdicts: List<Bool> = [
-    compare("The first run of a line", time_first_run(line(20)), time_first_run(line(200_000))),
-  ]
-
+  compare("The first run of a line", time_first_run(20), time_first_run(200_000))
   for later in Later.all {
     for seed in 0..6 {
       queries = queries_with_a_way(draw_network(u64(seed), later, 0))
       if queries.is_empty() { panic("there's nothing to time") }
-      verdicts.push(
-        compare(
-          "{queries.size} stopovers, seed {seed}, {later}",
-          time_queries(draw_network(u64(seed), later, 100), queries),
-          time_queries(draw_network(u64(seed), later, 400_000), queries),
-        )
+      compare(
+        "{queries.size} stopovers, seed {seed}, {later}",
+        time_queries(draw_network(u64(seed), later, 100), queries),
+        time_queries(draw_network(u64(seed), later, 400_000), queries),
       )
     }
   }
-
-  if verdicts.has(false) { panic("that was too slow") }
 }
