@@ -92,19 +92,3 @@ pub fn Network.changes(self, journey: Journey) -> Size fails UnknownLeg {
 
   if journey.legs.is_empty() { 0 } else { @rides(journey).size - 1 }
 }
-
-fn Network.is_next_in_run(self, earlier: Size, later: Size) -> Bool {
-  claim result == @stays_aboard(earlier, later)
-
-  @next_in_run(earlier) == later
-}
-
-fn Network.next_in_run(self, earlier: Size) -> Size? {
-  claim every later: Size { @stays_aboard(earlier, later) == (result == later) } by {
-    staying_is_the_next_slot(self, earlier, later)
-  }
-
-  slot = try @slot_of(earlier)
-  next = try @hops.get(slot + 1)
-  if next.run == @hops[slot].run { next.connection } else { none }
-}

@@ -127,8 +127,8 @@ pub spec fn StopoverJourney.is_made_of(self, first: Journey, second: Journey) ->
 }
 
 // Whether an answer is two halves that arrive no later than any others, or is none because there
-// are none.
-pub spec fn Network.is_best_stopover(
+// are none. It says nothing about which halves are chosen from those that arrive together.
+pub spec fn Network.is_earliest_stopover(
   self,
   from: Node,
   via: Node,
@@ -151,6 +151,19 @@ pub spec fn Network.is_best_stopover(
         }
       }
     }
+}
+
+// The old name of `is_earliest_stopover`, which importers' claims may still use.
+pub spec fn Network.is_best_stopover(
+  self,
+  from: Node,
+  via: Node,
+  to: Node,
+  ready: Int,
+  stay: Int,
+  answer: StopoverJourney?,
+) -> Bool {
+  @is_earliest_stopover(from, via, to, ready, stay, answer)
 }
 
 // Whether a ride stays aboard throughout, and begins and ends where and when it says.

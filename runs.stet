@@ -191,3 +191,20 @@ fn Network.slot_on_board(self, stop: Size, at: Size) -> Size? {
 
   if @board_slots.is_empty() { none } else { @board_slots[stop][at] }
 }
+
+fn Network.is_next_in_run(self, earlier: Size, later: Size) -> Bool {
+  claim result == @stays_aboard(earlier, later)
+
+  @next_in_run(earlier) == later
+}
+
+// Returns the connection that a vehicle makes straight after another, which is in the next slot.
+fn Network.next_in_run(self, earlier: Size) -> Size? {
+  claim every later: Size { @stays_aboard(earlier, later) == (result == later) } by {
+    staying_is_the_next_slot(self, earlier, later)
+  }
+
+  slot = try @slot_of(earlier)
+  next = try @hops.get(slot + 1)
+  if next.run == @hops[slot].run { next.connection } else { none }
+}

@@ -199,17 +199,17 @@ fn Search.legs_to(self, last: Size) -> List<Size> {
   proved require @is_sound() and last < @steps.size
   claim result == @journey_to(last).legs
 
-  spec all = @legs_through(last, @stays_in(last))
-  proof legs_are_real(self, last, @stays_in(last))
+  spec all = @legs_through(last, @extra_legs_in(last))
+  proof legs_are_real(self, last, @extra_legs_in(last))
   var legs = List<Size>(), at = last
   loop {
-    invariant at <= last and @legs_through(at, @stays_in(at)).is_prefix_of(all)
+    invariant at <= last and @legs_through(at, @extra_legs_in(at)).is_prefix_of(all)
     invariant legs.size + @steps[at].legs == all.size
     invariant every i, leg in legs { leg == all[all.size - 1 - i] }
     decreases at
 
     step = @steps[at]
-    proof legs_are_real(self, at, @stays_in(at))
+    proof legs_are_real(self, at, @extra_legs_in(at))
     proof a_ride_stays_aboard(@network, step.boarded, step.connection, 0)
     legs.push(step.connection)
     if @network.slot_of(step.boarded) is some(on)

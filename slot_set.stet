@@ -4,8 +4,10 @@
 const page_words = 256
 const page_size = 64 * page_words
 
-// A page gets a bit for each of its numbers with its first member. `ends` has where its words end,
-// or 0 until then. Those are plain numbers, since a list of lists takes many times as long to fill.
+// The numbers are split into pages. When a page gets its first member, a block with a bit for each
+// of its numbers is added to the end of `words`. For each page, `ends` has the position in `words`
+// just past its block, or 0 if it has no block yet. A list for each page would be simpler, but
+// takes many times as long to set up.
 pub type SlotSet { pub readonly limit: Size, ends: List<Size>, words: List<u64> }
   claim @ends.size * page_size >= @limit
   claim every end in @ends { end == 0 or page_words <= end <= @words.size }
@@ -23,6 +25,7 @@ pub fn SlotSet.new(limit: Size) -> SlotSet {
 }
 
 pub fn SlotSet.has(self, slot: Size) -> Bool {
+  // If the page has no block, `word_for` is negative, so `get` finds no word and this is false.
   @ends.get(slot / page_size) is some(end)
     and @words.get(word_for(slot, end)) is some(word)
     and (word & bit_for(slot)) != 0
@@ -43,7 +46,7 @@ pub fn SlotSet.add(edit self, slot: Size) {
   @words[word_for(slot, @ends[page])] |= bit_for(slot)
 }
 
-// It's negative if the slot's page has no words.
+// Returns the position of a slot's word in `words`. It's negative if `page_end` is 0.
 fn word_for(slot: Size, page_end: Size) -> Int { page_end - page_words + slot % page_size / 64 }
 
 fn bit_for(slot: Size) -> u64 { u64(1) << (slot % 64) }

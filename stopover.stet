@@ -62,43 +62,43 @@ pub fn Network.stop_over(
       and found.leaves_stopover >= found.arrives_at_stopover + stay
   }
 
-  claim if succeeds { @is_best_stopover(from, via, to, ready, stay, result) }
+  claim if succeeds { @is_earliest_stopover(from, via, to, ready, stay, result) }
 
-  (origin, stop, target) = (@stop_of(from), @stop_of(via), @stop_of(to))
+  (origin, stopover, target) = (@stop_of(from), @stop_of(via), @stop_of(to))
   if stay < 0 { fail InvalidStopover.negative_stay }
-  if stop == origin { fail InvalidStopover.at_start }
-  if stop == target { fail InvalidStopover.at_destination }
+  if stopover == origin { fail InvalidStopover.at_start }
+  if stopover == target { fail InvalidStopover.at_destination }
 
   first = try @earliest_arrival(from, via, ready)
   proof time_runs_forward(self, from, via)
   second = try @earliest_arrival(via, to, try first.arrives.checked_add(stay))
   proof halves_make_a_journey(self, from, via, to, ready, stay)
-  if @can_follow(first, second, stop) { return join(first, second) }
-  @stop_over_briefly(origin, stop, target, ready, stay, first, soonest: second.arrives)
+  if @can_follow(first, second, stopover) { return join(first, second) }
+  @stop_over_briefly(origin, stopover, target, ready, stay, first, soonest: second.arrives)
 }
 
 // Finds the best halves for a stay that's shorter than the change time. `first` is the earliest
-// arrival at the stop, and it's no use looking for a way on that arrives before `soonest`.
+// arrival at the stopover, and it's no use looking for a way on that arrives before `soonest`.
 fn Network.stop_over_briefly(
   self,
   origin: Size,
-  stop: Size,
+  stopover: Size,
   target: Size,
   ready: Int,
   stay: Int,
   first: Journey,
   soonest: Int,
 ) -> StopoverJourney? {
-  proved require @is_brief_stopover(origin, stop, target, ready, stay, first)
+  proved require @is_brief_stopover(origin, stopover, target, ready, stay, first)
   proved require first.arrives + stay <= soonest
   spec from = @change_times.key_at(origin)
-  spec via = @change_times.key_at(stop)
+  spec via = @change_times.key_at(stopover)
   spec to = @change_times.key_at(target)
-  claim @is_best_stopover(from, via, to, ready, stay, result)
+  claim @is_earliest_stopover(from, via, to, ready, stay, result)
 
   @look_ahead(ready, deadline => {
     if deadline < soonest { return none }
-    @stop_over_by(origin, stop, target, ready, stay, first, deadline)
+    @stop_over_by(origin, stopover, target, ready, stay, first, deadline)
   })
 }
 
@@ -107,40 +107,40 @@ fn Network.stop_over_briefly(
 fn Network.stop_over_by(
   self,
   origin: Size,
-  stop: Size,
+  stopover: Size,
   target: Size,
   ready: Int,
   stay: Int,
   first: Journey,
   deadline: Int,
 ) -> StopoverJourney? {
-  proved require @is_brief_stopover(origin, stop, target, ready, stay, first)
+  proved require @is_brief_stopover(origin, stopover, target, ready, stay, first)
   proved require first.arrives + stay <= deadline
   spec from = @change_times.key_at(origin)
-  spec via = @change_times.key_at(stop)
+  spec via = @change_times.key_at(stopover)
   spec to = @change_times.key_at(target)
   claim if result is not none or deadline == Int.max_value() {
-    @is_best_stopover(from, via, to, ready, stay, result)
+    @is_earliest_stopover(from, via, to, ready, stay, result)
   }
 
   stay_ends = first.arrives + stay
-  changed = i128(first.arrives) + @change_times.value_at(stop)
-  var inbound = Search.new(self, origin, Int(min(changed, deadline)), watched: stop)
+  changed = i128(first.arrives) + @change_times.value_at(stopover)
+  var inbound = Search.new(self, origin, Int(min(changed, deadline)), watched: stopover)
   inbound.leave_from_each(ready)
-  ways_in = inbound.ways_to_carry_on(stop, stay)
+  ways_in = inbound.ways_to_carry_on(stopover, stay)
 
-  barred = @barred_between(stop, stay_ends, min(changed, i128(deadline) + 1), ways_in)
+  barred = @barred_between(stopover, stay_ends, min(changed, i128(deadline) + 1), ways_in)
 
   // No second half that could be caught is barred.
-  proof every_arrival_is_watched(inbound, stop)
+  proof every_arrival_is_watched(inbound, stopover)
   prove every a: Journey {
     every b: Journey {
       if @are_halves(from, via, to, ready, stay, a, b) and b.arrives <= deadline {
-        @links(stop, target, b) and b.departs >= stay_ends and not barred.has(b.legs[0])
+        @links(stopover, target, b) and b.departs >= stay_ends and not barred.has(b.legs[0])
       }
     }
   } by {
-    prove @links(origin, stop, a) and first.arrives <= a.arrives
+    prove @links(origin, stopover, a) and first.arrives <= a.arrives
     if b.departs < changed {
       prove @stays_aboard(a.legs[a.legs.size - 1], b.legs[0])
       prove has_step_by(inbound.steps, a.legs[a.legs.size - 1])
@@ -148,17 +148,17 @@ fn Network.stop_over_by(
     }
   }
 
-  arrives = try @arrival_by(stop, target, stay_ends, deadline, barred)
-  var onward = Search.new(self, stop, arrives, barred)
+  arrives = try @arrival_by(stopover, target, stay_ends, deadline, barred)
+  var onward = Search.new(self, stopover, arrives, barred)
   second = try onward.next_journey(target, stay_ends)
-  if @can_follow(first, second, stop) { return join(first, second) }
+  if @can_follow(first, second, stopover) { return join(first, second) }
 
-  prove every next, at in ways_in { @is_at(@connections[next].from, stop) } by {
+  prove every next, at in ways_in { @is_at(@connections[next].from, stopover) } by {
     staying_is_real(self, inbound.steps[at].connection, next)
   }
 
   // Other vehicles may go on just as well, and then the way in decides.
-  var tied = Search.new(self, stop, arrives, barred)
+  var tied = Search.new(self, stopover, arrives, barred)
   tied.leave_from(second.departs, preferred: inbound.by_best_way_in(ways_in, second.departs))
   proof best_is_first(tied, target)
   way_on = tied.trace_back(tied.best[target]?.step else never)
@@ -187,21 +187,21 @@ fn Search.by_best_way_in(self, ways_in: Map<Size, Size>, departs: Int) -> List<S
 
 // Returns the connections with which a vehicle carries on from a stop, after waiting there for a
 // whole stay. Each has the step that came in on that vehicle.
-fn Search.ways_to_carry_on(self, stop: Size, stay: Int) -> Map<Size, Size> {
+fn Search.ways_to_carry_on(self, stopover: Size, stay: Int) -> Map<Size, Size> {
   proved require @is_sound()
   claim every next, at in result {
-    at < @steps.size and @network.waits_at(stop, stay, @steps[at], next)
+    at < @steps.size and @network.waits_at(stopover, stay, @steps[at], next)
   }
 
   claim every step in @steps {
     every next: Size {
-      if @network.waits_at(stop, stay, step, next) { result.has(next) }
+      if @network.waits_at(stopover, stay, step, next) { result.has(next) }
     }
   }
 
   var ways_in = Map<Size, Size>()
   for at, step in @steps {
-    if step.stop == stop
+    if step.stop == stopover
         and @network.next_in_run(step.connection) is some(next)
         and @network.connections[next].departs >= i128(step.arrives) + stay {
       ways_in[next] = at
@@ -214,25 +214,25 @@ fn Search.ways_to_carry_on(self, stop: Size, stay: Int) -> Map<Size, Size> {
 // Returns what leaves a stop from `start` until just before `end`, and has no way in.
 fn Network.barred_between(
   self,
-  stop: Size,
+  stopover: Size,
   start: Int,
   end: i128,
   ways_in: Map<Size, Size>,
 ) -> Set<Size> {
-  proved require stop < @boards.size
+  proved require stopover < @boards.size
   claim every connection in result {
-    @leaves_between(connection, stop, start, end) and not ways_in.has(connection)
+    @leaves_between(connection, stopover, start, end) and not ways_in.has(connection)
   }
 
   claim every connection: Size {
-    if @leaves_between(connection, stop, start, end) {
+    if @leaves_between(connection, stopover, start, end) {
       result.has(connection) or ways_in.has(connection)
     }
   } by {
     prove is_on_a_board(connection, @connections[connection], @change_times, @boards)
   }
 
-  board = @boards[stop][..]
+  board = @boards[stopover][..]
   first = first_leaving_from(board, start, none)
   var barred = Set<Size>()
   for at in first..board.size {
@@ -249,10 +249,10 @@ fn Network.barred_between(
 }
 
 // Whether a journey from a stop can be caught after one that ends there.
-fn Network.can_follow(self, first: Journey, second: Journey, stop: Size) -> Bool {
-  proved require stop < @change_times.size and first.legs.size > 0 and second.legs.size > 0
+fn Network.can_follow(self, first: Journey, second: Journey, stopover: Size) -> Bool {
+  proved require stopover < @change_times.size and first.legs.size > 0 and second.legs.size > 0
 
-  second.departs >= i128(first.arrives) + @change_times.value_at(stop)
+  second.departs >= i128(first.arrives) + @change_times.value_at(stopover)
     or @is_next_in_run(first.legs[first.legs.size - 1], second.legs[0])
 }
 

@@ -94,8 +94,8 @@ spec fn Network.carries(self, first: Size, last: Size) -> Bool {
       and @hops[on].run == @hops[off].run)
 }
 
-// How many times that stays aboard.
-spec fn Network.stays_between(self, first: Size, last: Size) -> Int {
+// How many legs that ride has after its first.
+spec fn Network.extra_legs_between(self, first: Size, last: Size) -> Int {
   if @slot_of(first) is some(on) and @slot_of(last) is some(off) and on <= off {
     off - on
   } else {
@@ -103,10 +103,10 @@ spec fn Network.stays_between(self, first: Size, last: Size) -> Int {
   }
 }
 
-// The connection that one is on after boarding another and staying aboard so many times.
-spec fn Network.leg_after(self, first: Size, stays: Int) -> Size {
-  if stays > 0 and @slot_of(first) is some(on) and on + stays < @hops.size {
-    @hops[on + stays].connection
+// The connection that one is on after boarding another and staying aboard for so many more legs.
+spec fn Network.leg_after(self, first: Size, extra_legs: Int) -> Size {
+  if extra_legs > 0 and @slot_of(first) is some(on) and on + extra_legs < @hops.size {
+    @hops[on + extra_legs].connection
   } else {
     first
   }
@@ -155,15 +155,18 @@ proof fn a_ride_stays_aboard<Node: Key + Copy + Owned>(
   network: Network<Node>,
   first: Size,
   last: Size,
-  stays: Int,
+  extra_legs: Int,
 ) {
-  require network.carries(first, last), 0 <= stays <= network.stays_between(first, last)
-  claim network.leg_after(first, network.stays_between(first, last)) == last
-  claim if stays > 0 {
-    network.stays_aboard(network.leg_after(first, stays - 1), network.leg_after(first, stays))
+  require network.carries(first, last), 0 <= extra_legs <= network.extra_legs_between(first, last)
+  claim network.leg_after(first, network.extra_legs_between(first, last)) == last
+  claim if extra_legs > 0 {
+    network.stays_aboard(
+      network.leg_after(first, extra_legs - 1),
+      network.leg_after(first, extra_legs),
+    )
   }
 
-  if stays > 0 and network.slot_of(first) is some(on) and network.slot_of(last) is some(off) {
-    slots_are_in_order(network, on + stays - 1, on + stays)
+  if extra_legs > 0 and network.slot_of(first) is some(on) and network.slot_of(last) is some(off) {
+    slots_are_in_order(network, on + extra_legs - 1, on + extra_legs)
   }
 }

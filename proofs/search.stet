@@ -53,7 +53,7 @@ spec fn is_real<Node: Key + Copy + Owned>(
     and step.legs >= 1
     and step.legs
       == legs_before(steps, step.previous)
-        + network.stays_between(step.boarded, step.connection)
+        + network.extra_legs_between(step.boarded, step.connection)
         + 1
     and if step.previous is some(previous) {
       previous < at and step.rides == steps[previous].rides + 1
@@ -365,46 +365,49 @@ spec fn Network.is_first_arrival(
     }
 }
 
-spec fn Search.stays_in(self, at: Int) -> Int {
+// How many legs a step's ride has after its first.
+spec fn Search.extra_legs_in(self, at: Int) -> Int {
   step = @steps.get(at) else return 0
-  @network.stays_between(step.boarded, step.connection)
+  @network.extra_legs_between(step.boarded, step.connection)
 }
 
-// The legs from the origin that lead to a step's ride, and those of the ride until it has stayed
-// aboard so many times.
-spec fn Search.legs_through(self, at: Int, stays: Int) -> [Size] {
-  decreases (at, stays)
+// The legs from the origin that lead to a step's ride, then the ride's first leg, and then so many
+// more of its legs.
+spec fn Search.legs_through(self, at: Int, extra_legs: Int) -> [Size] {
+  decreases (at, extra_legs)
 
   if at < 0 or at >= @steps.size { return [] }
   step = @steps[at]
-  before: [Size] = if stays > 0 {
-    @legs_through(at, stays - 1)
+  before: [Size] = if extra_legs > 0 {
+    @legs_through(at, extra_legs - 1)
   } else if step.previous is some(previous) and previous < at {
-    @legs_through(previous, @stays_in(previous))
+    @legs_through(previous, @extra_legs_in(previous))
   } else {
     []
   }
 
-  before + [@network.leg_after(step.boarded, stays)]
+  before + [@network.leg_after(step.boarded, extra_legs)]
 }
 
-proof fn legs_are_real<Node: Key + Copy + Owned>(search: Search<Node>, at: Int, stays: Int) {
-  require search.is_sound(), 0 <= at < search.steps.size, 0 <= stays <= search.stays_in(at)
-  decreases (at, stays)
+proof fn legs_are_real<Node: Key + Copy + Owned>(search: Search<Node>, at: Int, extra_legs: Int) {
+  require search.is_sound(),
+    0 <= at < search.steps.size,
+    0 <= extra_legs <= search.extra_legs_in(at)
+  decreases (at, extra_legs)
 
-  spec legs = search.legs_through(at, stays)
-  claim legs.size == legs_before(search.steps, search.steps[at].previous) + stays + 1
+  spec legs = search.legs_through(at, extra_legs)
+  claim legs.size == legs_before(search.steps, search.steps[at].previous) + extra_legs + 1
     and legs.size > 0
-  claim legs[legs.size - 1] == search.network.leg_after(search.steps[at].boarded, stays)
+  claim legs[legs.size - 1] == search.network.leg_after(search.steps[at].boarded, extra_legs)
   claim search.can_catch(legs[0], none) and search.network.joins_up(legs)
   claim search.network.changes_in(legs) < search.steps[at].rides
 
   step = search.steps[at]
-  if stays > 0 {
-    legs_are_real(search, at, stays - 1)
-    a_ride_stays_aboard(search.network, step.boarded, step.connection, stays)
+  if extra_legs > 0 {
+    legs_are_real(search, at, extra_legs - 1)
+    a_ride_stays_aboard(search.network, step.boarded, step.connection, extra_legs)
   } else if step.previous is some(previous) {
-    legs_are_real(search, previous, search.stays_in(previous))
+    legs_are_real(search, previous, search.extra_legs_in(previous))
   }
 }
 
@@ -417,10 +420,10 @@ spec fn Search.journey_to(self, at: Int) -> Journey {
   claim not @barred.has(result.legs[0])
     and result.legs[result.legs.size - 1] == @steps[at].connection
 
-  proof legs_are_real(self, at, @stays_in(at))
+  proof legs_are_real(self, at, @extra_legs_in(at))
   proof a_ride_stays_aboard(@network, @steps[at].boarded, @steps[at].connection, 0)
 
-  legs = @legs_through(at, @stays_in(at))
+  legs = @legs_through(at, @extra_legs_in(at))
   Journey { departs: @network.connections[legs[0]].departs, arrives: @steps[at].arrives, legs }
 }
 

@@ -7,37 +7,45 @@ part of journeys
 spec fn Network.is_brief_stopover(
   self,
   origin: Size,
-  stop: Size,
+  stopover: Size,
   target: Size,
   ready: Int,
   stay: Int,
   first: Journey,
 ) -> Bool {
   origin < @boards.size
-    and stop < @boards.size
+    and stopover < @boards.size
     and target < @boards.size
-    and stop != origin
-    and stop != target
-    and 0 <= stay < @change_times.value_at(stop)
-    and @links(origin, stop, first)
+    and stopover != origin
+    and stopover != target
+    and 0 <= stay < @change_times.value_at(stopover)
+    and @links(origin, stopover, first)
     and ready <= first.departs <= first.arrives
     and every other: Journey {
-      if @links(origin, stop, other) and other.departs >= ready { first.arrives <= other.arrives }
+      if @links(origin, stopover, other) and other.departs >= ready {
+        first.arrives <= other.arrives
+      }
     }
 }
 
 // Whether a step comes in to a stop on a vehicle that waits for a whole stay, and then makes
 // `next`.
-spec fn Network.waits_at(self, stop: Int, stay: Int, step: Step, next: Size) -> Bool {
-  step.stop == stop
+spec fn Network.waits_at(self, stopover: Int, stay: Int, step: Step, next: Size) -> Bool {
+  step.stop == stopover
     and @stays_aboard(step.connection, next)
     and @connections.get(next) is some(link)
     and link.departs >= step.arrives + stay
 }
 
-spec fn Network.leaves_between(self, connection: Size, stop: Int, start: Int, end: Int) -> Bool {
+spec fn Network.leaves_between(
+  self,
+  connection: Size,
+  stopover: Int,
+  start: Int,
+  end: Int,
+) -> Bool {
   @connections.get(connection) is some(link)
-    and @is_at(link.from, stop)
+    and @is_at(link.from, stopover)
     and start <= link.departs < end
 }
 

@@ -137,5 +137,5 @@ spec fn legs_before(steps: [Step], previous: Size?) -> Int {
 
 // How many legs there are from the origin after one more ride.
 spec fn Search.legs_after(self, previous: Size?, boarded: Size, connection: Size) -> Int {
-  legs_before(@steps, previous) + @network.stays_between(boarded, connection) + 1
+  legs_before(@steps, previous) + @network.extra_legs_between(boarded, connection) + 1
 }

@@ -36,9 +36,9 @@ test "there's no journey after the last departure, or against a one-way link" {
 }
 
 test "a journey from a node to itself takes no time" {
-  stay = Journey { departs: 7, arrives: 7, legs: [] }
-  expect ferries().earliest_arrival("hub", "hub", 7) == stay
-  expect ferries().latest_departure("hub", "hub", 7) == stay
+  staying_put = Journey { departs: 7, arrives: 7, legs: [] }
+  expect ferries().earliest_arrival("hub", "hub", 7) == staying_put
+  expect ferries().latest_departure("hub", "hub", 7) == staying_put
 }
 
 test "the latest departure may arrive exactly at the deadline" {

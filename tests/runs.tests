@@ -148,9 +148,9 @@ test "skipping part of a run is a change" {
 }
 
 test "a journey with no legs has no rides and no changes" {
-  stay = Journey { departs: 3, arrives: 3, legs: [] }
-  expect overtaken_bus().rides(stay).is_empty()
-  expect overtaken_bus().changes(stay) == 0
+  staying_put = Journey { departs: 3, arrives: 3, legs: [] }
+  expect overtaken_bus().rides(staying_put).is_empty()
+  expect overtaken_bus().changes(staying_put) == 0
 }
 
 test "a journey with a leg that isn't in the network has no rides to list" {
