@@ -4,7 +4,7 @@
 
 pub module
 
-part network, runs, rides, stopover, rules, search
+part network, runs, rides, stopover, short_stay, rules, search
 part proofs/runs, proofs/search, proofs/changes, proofs/work, proofs/stopover
 
 import ./slot_set { SlotSet }

@@ -4,6 +4,10 @@
 //
 // A search can be resumed with an earlier start, since being ready sooner only adds choices. That's
 // how a whole profile costs no more than one pass over its connections.
+//
+// At each stop it drops an arrival that's no earlier than one that it has, so of those that tie, it
+// keeps the first that it finds. The exception is a stop that it's told to watch, where it keeps
+// them all. Only short_stay.stet watches one, and it adds two more ways to resume a search.
 
 part of journeys
 
@@ -12,8 +16,6 @@ type Search<Node: Key + Copy + Owned> {
   origin: Size,
   // Connections that arrive after this are ignored.
   deadline: Int,
-  // No journey may begin with one of these. They all have to leave too soon to be changed onto.
-  barred: read Set<Size>,
   // This stop is never given a best arrival, so every arrival there gets a step.
   watched: Size?,
   // The journeys that leave the origin at this time or later have been searched.
@@ -52,19 +54,15 @@ data Step {
 
 data Best { arrives: Int, step: Size }
 
-const nothing_barred = Set<Size>()
-
 fn Search.new(
   network: Network<Node>,
   origin: Size,
   deadline: Int,
-  barred: Set<Size> = nothing_barred,
   watched: Size? = none,
 ) -> Search<Node> {
   proved require origin < network.boards.size
   proved require if watched is some(stop) { stop < network.boards.size }
-  claim identical(result.barred, barred) and result.watched == watched
-  claim result.is_settled() and identical(result.network, network)
+  claim result.is_settled() and identical(result.network, network) and result.watched == watched
   claim result.origin == origin and result.deadline == deadline and result.ready == deadline + 1
   claim every best in result.best { best is none }
   claim result.taken.size == 0
@@ -73,7 +71,6 @@ fn Search.new(
     network,
     origin,
     deadline,
-    barred,
     watched,
     ready: i128(deadline) + 1,
     steps: [],
@@ -91,9 +88,10 @@ fn Search.new(
 // reached sooner than before. So successive calls give the worthwhile journeys, latest first.
 fn Search.next_journey(edit self, target: Size, limit: Int) -> Journey? {
   proved require @is_settled() and target < @best.size and target != @origin
-  proved require @watched is none and @network.leave_too_soon(@barred, limit)
-  claim @is_settled() and @has_same_goal(old self)
-  claim if @barred.is_empty() and result is some(journey) {
+  proved require @watched is none
+  claim @is_settled() and @has_same_goal(old self) and @ready >= min(limit, old @ready)
+  claim if result is none { @bound(target) == (old self).bound(target) }
+  claim if result is some(journey) {
     @network.is_worthwhile(
       @network.change_times.key_at(@origin),
       @network.change_times.key_at(target),
@@ -103,7 +101,6 @@ fn Search.next_journey(edit self, target: Size, limit: Int) -> Journey? {
 
   claim if result is some(journey) {
     @network.links(@origin, target, journey)
-      and not @barred.has(journey.legs[0])
       and limit <= journey.departs < old @ready
       and @ready == journey.departs
       and journey.arrives < (old self).bound(target)
@@ -112,14 +109,13 @@ fn Search.next_journey(edit self, target: Size, limit: Int) -> Journey? {
 
   claim every other: Journey {
     if @network.links(@origin, target, other)
-        and not @barred.has(other.legs[0])
         and other.departs >= limit
         and other.arrives < (old self).bound(target) {
       result is some(journey) and other.departs <= journey.departs
     }
   }
 
-  claim if @barred.is_empty() and result is some(journey) {
+  claim if result is some(journey) {
     @network.has_fewest_changes(
       @network.change_times.key_at(@origin),
       @network.change_times.key_at(target),
@@ -132,39 +128,21 @@ fn Search.next_journey(edit self, target: Size, limit: Int) -> Journey? {
   before = @best[target]?.arrives
   while @previous_departure() is some(departs) and departs >= limit {
     invariant @is_settled() and @has_same_goal(old self) and @ready <= old @ready
-    invariant @bound(target) == (old self).bound(target)
+    invariant @bound(target) == (old self).bound(target) and @ready >= min(limit, old @ready)
     decreases @ready - Int.min_value()
 
-    proof nothing_is_missed(self, target, limit)
+    proof nothing_is_missed(self, target)
     spec earlier = self
     @leave_from(departs)
     if @best[target] is some(best) and some(best.arrives) != before {
-      proof nothing_is_missed(self, target, limit)
+      proof nothing_is_missed(self, target)
       proof best_has_fewest_changes(self, earlier.steps.size, target, best)
       return Journey { departs, arrives: best.arrives, legs: @legs_to(best.step) }
     }
   }
 
-  proof nothing_is_missed(self, target, limit)
+  proof nothing_is_missed(self, target)
   none
-}
-
-// Moves the start back through all of the origin's departures, as far as `limit`. So each step is
-// found from the last departure that leads to it.
-fn Search.leave_from_each(edit self, limit: Int) {
-  proved require @is_settled() and limit <= @ready
-  claim @is_settled() and @has_same_goal(old self) and limit <= @ready
-  claim every connection in @network.connections {
-    if @network.is_at(connection.from, @origin) and connection.departs >= limit {
-      connection.departs >= @ready
-    }
-  }
-
-  while @previous_departure() is some(departs) and departs >= limit {
-    decreases @ready - Int.min_value()
-
-    @leave_from(departs)
-  }
 }
 
 // Returns the last time that something leaves the origin, before the times that have been searched.
@@ -233,38 +211,38 @@ fn Search.legs_to(self, last: Size) -> List<Size> {
   legs
 }
 
-// Extends the search to every journey that leaves the origin at `ready` or later. Steps are
-// followed in the order they're found, so of journeys that arrive together with as many changes, it
-// keeps the one that begins with the first of `preferred`. Those are connections in runs.
-fn Search.leave_from(edit self, ready: Int, preferred: [Size] = []) {
+// Extends the search to every journey that leaves the origin at `ready` or later.
+fn Search.leave_from(edit self, ready: Int) {
   proved require @is_settled() and ready < @ready
-  proved require @could_begin_with(preferred, ready)
   claim @is_settled() and @has_same_goal(old self) and @ready == ready
   claim @only_adds_to(old self) and @has_room_for_legs(old self, 0)
   claim @is_breadth_first(old @steps.size)
 
-  spec start = @steps.size
-  prove every at in 0..start { @reaches_all_after(start, at) } by {
-    step = @steps[at]
-    onward = step.arrives + @network.change_times.value_at(step.stop)
-    what_is_taken_is_reached(self, start, step.stop, onward, 0)
-  }
-
-  @ready = ready
   spec resumed = self
-  @board_in_order(preferred)
-  spec aboard = self
+  @ready = ready
   @take_departures(@origin, ready, none)
-  proof additions_add_up(resumed, aboard, self, none)
-  proof still_reached(resumed, self, start)
+  @follow_steps(proof_only(resumed))
+}
 
-  // Whatever can be caught at the origin has now been reached, with one ride.
-  proof what_is_taken_is_reached(self, start, @origin, ready, 1)
+// Takes all that can be caught after each step in the queue, in the order that they were found.
+// `resumed` is the search as it was before those steps' first rides.
+fn Search.follow_steps(edit self, resumed: ProofOnly<Search<Node>>) {
+  proved require @is_sound() and @is_thorough() and @taken_from[@origin] <= @ready
+  proved require resumed.is_at_rest() and @has_same_goal(resumed)
+  proved require @only_adds_after(resumed, none) and @followed == resumed.steps.size
+  claim @is_at_rest() and @has_same_goal(old self) and @ready == old @ready
+  claim @only_adds_to(old self) and @has_room_for_legs(resumed, 0)
+  claim @is_breadth_first(resumed.steps.size)
+  claim every at in old @steps.size..@steps.size { @steps[at].previous is not none }
+
+  spec start = resumed.steps.size
+  proof first_rides_are_breadth_first(resumed, self)
   while @followed < @steps.size {
-    // Once the queue is empty, these make the search settled.
-    invariant @is_sound() and @is_thorough() and @taken_from[@origin] <= ready
-    invariant @only_adds_to(old self) and @has_room_for_legs(old self, 0)
+    // Once the queue is empty, these bring the search to rest.
+    invariant @is_sound() and @is_thorough() and @taken_from[@origin] <= @ready
+    invariant @only_adds_to(old self) and @has_room_for_legs(resumed, 0)
     invariant @followed >= old @followed
+    invariant every at in old @steps.size..@steps.size { @steps[at].previous is not none }
 
     // Steps are followed in order of their rides, so each arrival is first found with the fewest.
     invariant is_in_layers(@steps, start, @followed)
@@ -291,37 +269,21 @@ fn Search.leave_from(edit self, ready: Int, preferred: [Size] = []) {
   }
 }
 
-// Gets on some runs at the origin, where that's allowed.
-fn Search.board_in_order(edit self, connections: [Size]) {
-  proved require @is_sound() and @is_thorough() and @could_begin_with(connections, @ready)
-  claim @is_sound() and @is_thorough() and @has_same_goal(old self) and @ready == old @ready
-  claim @followed == old @followed and @only_adds_after(old self, none)
-  claim @taken_from == old @taken_from and @seen == old @seen
-
-  for connection in connections {
-    invariant @is_sound() and @takes_each_once() and @rides_to_the_end()
-    invariant @only_adds_after(old self, none)
-
-    if @network.can_board(connection) and @network.slot_of(connection) is some(slot) {
-      proof slot_is_true(@network, connection)
-      @ride_from(slot, none)
-    }
-  }
-}
-
-// Boards each connection that leaves a stop at `ready` or later, unless it was taken before.
-fn Search.take_departures(edit self, stop: Size, ready: i128, previous: Size?) {
+// Boards each connection that leaves a stop at `ready` or later, unless it was taken before. This,
+// `get_on` and `ride_from` are inline because calls to them make a large search 10 to 15% slower.
+inline fn Search.take_departures(edit self, stop: Size, ready: i128, previous: Size?) {
   proved require @is_sound() and @is_thorough() and stop < @best.size
   proved require if previous is some(at) {
     at < @steps.size
       and @steps[at].stop == stop
       and ready == @steps[at].arrives + @network.change_times.value_at(stop)
   } else {
-    stop == @origin and ready == @ready
+    stop == @origin
   }
 
   claim @is_sound() and @is_thorough() and @has_same_goal(old self) and @ready == old @ready
   claim @followed == old @followed and @only_adds_after(old self, previous)
+  claim @only_boards_from(old @steps.size, ready)
   claim @taken_from == (old @taken_from).with_item_at(stop, min(ready, old @taken_from[stop]))
 
   // The record has an entry for each departure that the search has moved past.
@@ -345,6 +307,7 @@ fn Search.take_departures(edit self, stop: Size, ready: i128, previous: Size?) {
 
     invariant @is_sound() and @takes_each_once() and @rides_to_the_end()
     invariant every done in first..at { @has_boarded(board[done]) }
+    invariant @only_boards_from(old @steps.size, ready)
 
     departure = board[at]
     if departure.departs >= taken_from { break }
@@ -378,24 +341,24 @@ fn first_leaving_from(board: [Departure], ready: i128, later: Size?) -> Size {
 }
 
 // Boards a departure, if that's allowed and it arrives in time.
-fn Search.get_on(edit self, departure: Departure, slot: Size?, previous: Size?) {
+inline fn Search.get_on(edit self, departure: Departure, slot: Size?, previous: Size?) {
   proved require @is_sound() and @takes_each_once() and @rides_to_the_end()
   proved require @network.ends_at(departure.connection, departure.to, departure.arrives)
   proved require slot == @network.slot_of(departure.connection)
     and not @seen.has(departure.connection)
   proved require if @network.can_board(departure.connection) {
-    is_catchable(@network, @origin, @ready, @steps, departure.connection, previous)
+    @can_catch(departure.connection, previous)
   }
 
   claim @is_sound() and @takes_each_once() and @rides_to_the_end()
   claim @only_adds_after(old self, previous) and @has_boarded(departure)
   claim @seen == old @seen + [departure.connection]
+  claim @only_boards(old @steps.size, departure.connection)
 
   Departure { connection, to, departs: _, arrives } = departure
   proof slot_is_true(@network, connection)
   @seen = proof_only(@seen + [connection])
   if arrives > @deadline or not @network.can_board(connection) { return }
-  if previous is none and @barred.has(connection) { return }
   if slot is some(first) {
     @ride_from(first, previous)
   } else {
@@ -403,20 +366,21 @@ fn Search.get_on(edit self, departure: Departure, slot: Size?, previous: Size?) 
   }
 }
 
-// Gets on a run and stays aboard, as far as the deadline or the part that was taken before. It's
-// inline because a call for each departure makes a large search about 15% slower.
+// Gets on a run and stays aboard, as far as the deadline or the part that was taken before.
 inline fn Search.ride_from(edit self, first: Size, previous: Size?) {
   proved require @is_sound() and @takes_each_once() and @rides_to_the_end()
   proved require first < @network.hops.size
     and @can_catch(@network.hops[first].connection, previous)
   claim @is_sound() and @takes_each_once() and @rides_to_the_end()
   claim @only_adds_after(old self, previous) and @has_ridden(first)
+  claim @only_boards(old @steps.size, @network.hops[first].connection)
 
   if @ridden.has(first) { return }
   boarded = @network.hops[first]
   for slot in first..@network.hops.size {
     invariant @is_sound() and @takes_each_once() and @only_adds_after(old self, previous)
     invariant @taken.size == old @taken.size + slot - first
+    invariant @only_boards(old @steps.size, boarded.connection)
     invariant every each in 0..@network.hops.size {
       @ridden.has(each) == ((old @ridden).has(each) or first <= each < slot)
     }
@@ -453,6 +417,7 @@ fn Search.arrive(
   claim @has_arrived(connection, stop, arrives) and @only_improves(old self)
   claim every at in old @steps.size..@steps.size {
     @steps[at].previous == previous
+      and @steps[at].boarded == boarded
       and @steps[at].legs == (old self).legs_after(previous, boarded, connection)
   }
 
@@ -530,9 +495,9 @@ fn Network.worthwhile_journeys(
 // Returns the earliest arrival at another stop.
 fn Network.first_arrival(self, origin: Size, target: Size, ready: Int) -> Int? {
   proved require origin < @boards.size and target < @boards.size
-  claim @is_first_arrival(origin, target, ready, Int.max_value(), nothing_barred, result)
+  claim @is_first_arrival(origin, target, ready, Int.max_value(), result)
 
-  @look_ahead(ready, deadline => @arrival_by(origin, target, ready, deadline, nothing_barred))
+  @look_ahead(ready, deadline => @arrival_by(origin, target, ready, deadline))
 }
 
 // Tries later and later deadlines, until something is found by one. A search with no deadline would
@@ -553,22 +518,14 @@ fn Network.look_ahead<Node: Key + Copy + Owned, T>(self, ready: Int, find_by: fn
 }
 
 // Returns the earliest arrival at another stop, if that's by the deadline.
-fn Network.arrival_by(
-  self,
-  origin: Size,
-  target: Size,
-  ready: Int,
-  deadline: Int,
-  barred: Set<Size>,
-) -> Int? {
+fn Network.arrival_by(self, origin: Size, target: Size, ready: Int, deadline: Int) -> Int? {
   proved require origin < @boards.size and target < @boards.size
-  proved require @leave_too_soon(barred, ready)
-  claim @is_first_arrival(origin, target, ready, deadline, barred, result)
+  claim @is_first_arrival(origin, target, ready, deadline, result)
 
   proof time_runs_forward(self, @change_times.key_at(origin), @change_times.key_at(target))
   if deadline < ready { return none }
 
-  var search = Search.new(self, origin, deadline, barred)
+  var search = Search.new(self, origin, deadline)
   search.leave_from(ready)
   proof best_is_first(search, target)
   search.best[target]?.arrives

@@ -32,9 +32,7 @@ spec fn Search.reaches_all_aboard(self, start: Int, first: Size, rides: Int) -> 
 // The same, for each connection that can be boarded at a stop at `ready` or later.
 spec fn Search.reaches_all_from(self, start: Int, stop: Int, ready: Int, rides: Int) -> Bool {
   0 <= stop < @network.boards.size and every departure in @network.boards[stop] {
-    if departure.departs >= ready
-        and @network.can_board(departure.connection)
-        and not @barred.has(departure.connection) {
+    if departure.departs >= ready and @network.can_board(departure.connection) {
       @reaches_all_aboard(start, departure.connection, rides)
     }
   }
@@ -134,9 +132,7 @@ proof fn what_is_taken_is_reached<Node: Key + Copy + Owned>(
   claim search.reaches_all_from(start, stop, ready, rides)
 
   prove every departure in search.network.boards[stop] {
-    if departure.departs >= ready
-        and search.network.can_board(departure.connection)
-        and not search.barred.has(departure.connection) {
+    if departure.departs >= ready and search.network.can_board(departure.connection) {
       search.reaches_all_aboard(start, departure.connection, rides)
     }
   } by {
@@ -150,6 +146,29 @@ proof fn what_is_taken_is_reached<Node: Key + Copy + Owned>(
   }
 }
 
+// A search that was at rest, and has only made first rides since, is ready to follow them.
+proof fn first_rides_are_breadth_first<Node: Key + Copy + Owned>(
+  resumed: Search<Node>,
+  search: Search<Node>,
+) {
+  require resumed.is_at_rest(), search.has_same_goal(resumed), search.only_adds_after(resumed, none)
+  require search.is_sound(), search.is_thorough(), search.followed == resumed.steps.size
+  require search.taken_from[search.origin] <= search.ready
+  claim search.is_breadth_first(resumed.steps.size)
+
+  start = resumed.steps.size
+  prove every at in 0..start { resumed.reaches_all_after(start, at) } by {
+    step = resumed.steps[at]
+    onward = step.arrives + resumed.network.change_times.value_at(step.stop)
+    what_is_taken_is_reached(resumed, start, step.stop, onward, 0)
+  }
+
+  still_reached(resumed, search, start)
+
+  // Whatever can be caught at the origin has now been reached, with one ride.
+  what_is_taken_is_reached(search, start, search.origin, search.ready, 1)
+}
+
 // A settled search has reached all that one could by staying aboard from each of a journey's legs,
 // with no more rides than it.
 proof fn leg_is_reached<Node: Key + Copy + Owned>(
@@ -159,9 +178,7 @@ proof fn leg_is_reached<Node: Key + Copy + Owned>(
   journey: Journey,
   leg: Int,
 ) {
-  require search.followed == search.steps.size,
-    search.is_breadth_first(start),
-    search.barred.is_empty()
+  require search.followed == search.steps.size, search.is_breadth_first(start)
   require search.network.links(search.origin, target, journey)
   require journey.departs >= search.ready, 0 <= leg < journey.legs.size
   decreases leg
@@ -196,7 +213,6 @@ proof fn leg_is_reached<Node: Key + Copy + Owned>(
     }
   }
 
-  prove not search.barred.has(later)
   prove is_on_a_board(later, network.connections[later], network.change_times, network.boards)
 }
 
@@ -210,8 +226,7 @@ proof fn best_has_fewest_changes<Node: Key + Copy + Owned>(
   require search.is_settled(), search.is_breadth_first(start)
   require 0 <= target < search.best.size, search.best[target] == some(best), best.step >= start
   claim every journey: Journey {
-    if search.barred.is_empty()
-        and search.network.links(search.origin, target, journey)
+    if search.network.links(search.origin, target, journey)
         and journey.departs >= search.ready
         and journey.arrives <= best.arrives {
       search.steps[best.step].rides <= search.network.changes_in(journey.legs) + 1

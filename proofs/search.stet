@@ -11,11 +11,10 @@ spec fn Search.is_sound(self) -> Bool {
     and @taken_at.size == stops
     and @ridden.limit == @network.hops.size
     and @followed <= @steps.size <= @taken.size <= @network.connections.size
-    and (every at, step in @steps { is_real(@network, @origin, @ready, @steps, at, step) })
+    and (every at, step in @steps { is_real(@network, @origin, @steps, at, step) })
     and (every step in @steps { step.legs <= @taken.size })
     and (every stop, best in @best { is_recorded(@steps, @deadline, stop, best) })
     and (every at, step in @steps { @watched == step.stop or is_best_or_beaten(@best, at, step) })
-    and (every step in @steps { step.previous is not none or not @barred.has(step.boarded) })
     and if @watched is some(stop) { stop < stops and @best[stop] is none }
 }
 
@@ -32,15 +31,41 @@ spec fn Search.is_thorough(self) -> Bool {
 }
 
 // Whether the search has nothing left to do for its present start.
-spec fn Search.is_settled(self) -> Bool {
+spec fn Search.is_at_rest(self) -> Bool {
   @is_sound() and @is_thorough() and @followed == @steps.size and @taken_from[@origin] <= @ready
+}
+
+// The same, and it has found nothing that leaves before that start.
+spec fn Search.is_settled(self) -> Bool {
+  @is_at_rest() and every step in @steps {
+    step.previous is not none or @network.leaves_from(step.boarded, @ready)
+  }
+}
+
+// Whether a connection leaves at a time or later.
+spec fn Network.leaves_from(self, connection: Size, time: Int) -> Bool {
+  @connections.get(connection) is some(link) and link.departs >= time
+}
+
+// Whether each step from `start` on began with one connection.
+spec fn Search.only_boards(self, start: Size, connection: Size) -> Bool {
+  every at in start..@steps.size { @steps[at].boarded == connection }
+}
+
+// Whether each step from `start` on began at a time or later.
+spec fn Search.only_boards_from(self, start: Size, time: Int) -> Bool {
+  every at in start..@steps.size { @network.leaves_from(@steps[at].boarded, time) }
+}
+
+// Whether a connection begins some step's ride from the origin.
+spec fn Search.sets_out_by(self, connection: Size) -> Bool {
+  any step in @steps { step.previous is none and step.boarded == connection }
 }
 
 // Whether a step's ride could really be made, from the origin or after an earlier step.
 spec fn is_real<Node: Key + Copy + Owned>(
   network: Network<Node>,
   origin: Int,
-  ready: Int,
   steps: [Step],
   at: Int,
   step: Step,
@@ -48,7 +73,7 @@ spec fn is_real<Node: Key + Copy + Owned>(
   network.ends_at(step.connection, step.stop, step.arrives)
     and network.can_get_off(step.connection)
     and network.carries(step.boarded, step.connection)
-    and is_catchable(network, origin, ready, steps, step.boarded, step.previous)
+    and is_catchable(network, origin, steps, step.boarded, step.previous)
     and 1 <= step.rides <= at + 1
     and step.legs >= 1
     and step.legs
@@ -66,7 +91,6 @@ spec fn is_real<Node: Key + Copy + Owned>(
 spec fn is_catchable<Node: Key + Copy + Owned>(
   network: Network<Node>,
   origin: Int,
-  ready: Int,
   steps: [Step],
   boarded: Size,
   previous: Size?,
@@ -75,34 +99,12 @@ spec fn is_catchable<Node: Key + Copy + Owned>(
   if previous is some(at) {
     at < steps.size and network.can_change(steps[at].connection, boarded)
   } else {
-    network.is_at(connection.from, origin)
-      and connection.departs >= ready
-      and network.can_board(boarded)
+    network.is_at(connection.from, origin) and network.can_board(boarded)
   }
 }
 
 spec fn Search.can_catch(self, boarded: Size, previous: Size?) -> Bool {
-  is_catchable(@network, @origin, @ready, @steps, boarded, previous)
-    and (previous is not none or not @barred.has(boarded))
-}
-
-// Whether some connections all leave the origin at `ready` or later, and none is barred.
-spec fn Search.could_begin_with(self, connections: [Size], ready: Int) -> Bool {
-  every connection in connections {
-    @network.connections.get(connection) is some(link)
-      and @network.is_at(link.from, @origin)
-      and link.departs >= ready
-      and not @barred.has(connection)
-  }
-}
-
-// Whether some connections all leave too soon to be changed onto, by what sets out at `ready`.
-spec fn Network.leave_too_soon(self, barred: Set<Size>, ready: Int) -> Bool {
-  every connection in barred {
-    @connections.get(connection) is some(link)
-      and @change_times.get(link.from) is some(change_time)
-      and link.departs < ready + change_time
-  }
+  is_catchable(@network, @origin, @steps, boarded, previous)
 }
 
 spec fn Network.ends_at(self, connection: Size, stop: Int, arrives: Int) -> Bool {
@@ -150,7 +152,6 @@ spec fn Search.has_taken(self, connection: Size, stop: Int, arrives: Int) -> Boo
 
 spec fn Search.has_boarded(self, departure: Departure) -> Bool {
   not @network.can_board(departure.connection)
-    or @barred.has(departure.connection)
     or @has_taken(departure.connection, departure.to, departure.arrives)
 }
 
@@ -216,7 +217,6 @@ spec fn Search.has_same_goal(self, other: Search<Node>) -> Bool {
   identical(@network, other.network)
     and @origin == other.origin
     and @deadline == other.deadline
-    and identical(@barred, other.barred)
     and @watched == other.watched
 }
 
@@ -232,17 +232,25 @@ spec fn Network.links(self, origin: Int, target: Int, journey: Journey) -> Bool 
     and @is_journey(@change_times.key_at(origin), @change_times.key_at(target), journey)
 }
 
-// A settled search has done at least as well as each of a journey's legs.
+// Whether a connection's run has been ridden from there, unless it's too late to matter.
+spec fn Search.has_got_on(self, connection: Size) -> Bool {
+  @network.slot_of(connection) is some(slot) and @has_ridden(slot)
+}
+
+// Whether a journey goes from the origin to a stop, and the search has had its first leg to try.
+spec fn Search.could_take(self, target: Int, journey: Journey) -> Bool {
+  @network.links(@origin, target, journey)
+    and (journey.departs >= @ready or @has_got_on(journey.legs[0]))
+}
+
+// A search at rest has done at least as well as each of a journey's legs.
 proof fn leg_is_covered<Node: Key + Copy + Owned>(
   search: Search<Node>,
   target: Int,
   journey: Journey,
   leg: Int,
 ) {
-  require search.is_settled(), search.network.links(search.origin, target, journey)
-  require journey.departs >= search.ready, 0 <= leg < journey.legs.size
-  require not search.barred.has(journey.legs[0])
-  require search.network.leave_too_soon(search.barred, journey.departs)
+  require search.is_at_rest(), search.could_take(target, journey), 0 <= leg < journey.legs.size
   decreases leg
   claim search.network.connections.get(journey.legs[leg]) is some(connection)
     and search.network.change_times.position(connection.to) is some(stop)
@@ -261,36 +269,17 @@ proof fn leg_is_covered<Node: Key + Copy + Owned>(
     }
 
     prove network.can_change(journey.legs[leg - 1], journey.legs[leg])
-    leg_is_after_departure(
-      network,
-      network.change_times.key_at(search.origin),
-      network.change_times.key_at(target),
-      journey,
-      leg - 1,
-    )
-    prove not search.barred.has(journey.legs[leg])
   }
 
   connection = network.connections[journey.legs[leg]]
   prove is_on_a_board(journey.legs[leg], connection, network.change_times, network.boards)
 }
 
-// A settled search has done at least as well as any journey that it could have taken.
-proof fn nothing_is_missed<Node: Key + Copy + Owned>(
-  search: Search<Node>,
-  target: Int,
-  limit: Int,
-) {
-  require search.is_settled(),
-    search.watched is none,
-    search.network.leave_too_soon(search.barred, limit)
+// A search at rest has done at least as well as any journey that it could have taken.
+proof fn nothing_is_missed<Node: Key + Copy + Owned>(search: Search<Node>, target: Int) {
+  require search.is_at_rest(), search.watched is none
   claim every journey: Journey {
-    if search.network.links(search.origin, target, journey)
-        and journey.departs >= search.ready
-        and journey.departs >= limit
-        and not search.barred.has(journey.legs[0]) {
-      search.bound(target) <= journey.arrives
-    }
+    if search.could_take(target, journey) { search.bound(target) <= journey.arrives }
   } by {
     leg_is_covered(search, target, journey, journey.legs.size - 1)
   }
@@ -298,7 +287,7 @@ proof fn nothing_is_missed<Node: Key + Copy + Owned>(
 
 // A settled search has a step for each connection that one could come in on at its watched stop.
 proof fn every_arrival_is_watched<Node: Key + Copy + Owned>(search: Search<Node>, stop: Size) {
-  require search.is_settled(), search.watched == stop, search.barred.is_empty()
+  require search.is_settled(), search.watched == stop
   claim every journey: Journey {
     if search.network.links(search.origin, stop, journey)
         and journey.departs >= search.ready
@@ -336,31 +325,26 @@ proof fn time_runs_forward<Node: Key + Copy + Owned>(network: Network<Node>, fro
   }
 }
 
-// Whether `arrival` is the earliest of any journey that fits between two times and doesn't begin
-// with a barred connection, or none if none does.
+// Whether `arrival` is the earliest of any journey that fits between two times, or none if none
+// does.
 spec fn Network.is_first_arrival(
   self,
   origin: Int,
   target: Int,
   ready: Int,
   deadline: Int,
-  barred: Set<Size>,
   arrival: Int?,
 ) -> Bool {
   (every journey: Journey {
     if @links(origin, target, journey)
         and journey.departs >= ready
-        and journey.arrives <= deadline
-        and not barred.has(journey.legs[0]) {
+        and journey.arrives <= deadline {
       arrival is some(time) and time <= journey.arrives
     }
   })
     and if arrival is some(time) {
       time <= deadline and any journey: Journey {
-        @links(origin, target, journey)
-          and journey.departs >= ready
-          and journey.arrives == time
-          and not barred.has(journey.legs[0])
+        @links(origin, target, journey) and journey.departs >= ready and journey.arrives == time
       }
     }
 }
@@ -399,7 +383,8 @@ proof fn legs_are_real<Node: Key + Copy + Owned>(search: Search<Node>, at: Int, 
   claim legs.size == legs_before(search.steps, search.steps[at].previous) + extra_legs + 1
     and legs.size > 0
   claim legs[legs.size - 1] == search.network.leg_after(search.steps[at].boarded, extra_legs)
-  claim search.can_catch(legs[0], none) and search.network.joins_up(legs)
+  claim search.can_catch(legs[0], none) and search.sets_out_by(legs[0])
+  claim search.network.joins_up(legs)
   claim search.network.changes_in(legs) < search.steps[at].rides
 
   step = search.steps[at]
@@ -413,12 +398,9 @@ proof fn legs_are_real<Node: Key + Copy + Owned>(search: Search<Node>, at: Int, 
 
 spec fn Search.journey_to(self, at: Int) -> Journey {
   require @is_sound(), 0 <= at < @steps.size
-  claim @network.links(@origin, @steps[at].stop, result)
-    and result.departs >= @ready
-    and result.arrives == @steps[at].arrives
+  claim @network.links(@origin, @steps[at].stop, result) and result.arrives == @steps[at].arrives
   claim result.legs.size == @steps[at].legs and @network.changes_in(result.legs) < @steps[at].rides
-  claim not @barred.has(result.legs[0])
-    and result.legs[result.legs.size - 1] == @steps[at].connection
+  claim @sets_out_by(result.legs[0]) and result.legs[result.legs.size - 1] == @steps[at].connection
 
   proof legs_are_real(self, at, @extra_legs_in(at))
   proof a_ride_stays_aboard(@network, @steps[at].boarded, @steps[at].connection, 0)
@@ -429,17 +411,15 @@ spec fn Search.journey_to(self, at: Int) -> Journey {
 
 proof fn best_is_first<Node: Key + Copy + Owned>(search: Search<Node>, target: Int) {
   require search.is_settled(), 0 <= target < search.best.size, search.watched is none
-  require search.network.leave_too_soon(search.barred, search.ready)
   claim search.network.is_first_arrival(
     search.origin,
     target,
     search.ready,
     search.deadline,
-    search.barred,
     search.best[target]?.arrives,
   )
 
-  nothing_is_missed(search, target, search.ready)
+  nothing_is_missed(search, target)
   if search.best[target] is some(best) {
     prove search.network.links(search.origin, target, search.journey_to(best.step))
   }
