@@ -43,10 +43,7 @@ pub fn Network.earliest_arrival(self, from: Node, to: Node, ready: Int) -> Journ
     @is_worthwhile(from, to, journey) and journey.departs >= ready
   }
 
-  claim if succeeds and result is some(journey) { @has_fewest_changes(from, to, journey) }
-  claim if succeeds and @runs.is_empty() and result is some(journey) {
-    @has_fewest_legs(from, to, journey)
-  }
+  claim if succeeds and result is some(journey) { @is_most_direct(from, to, journey) }
 
   claim if succeeds {
     every other: Journey {
@@ -57,7 +54,6 @@ pub fn Network.earliest_arrival(self, from: Node, to: Node, ready: Int) -> Journ
   }
 
   (origin, target) = (@stop_of(from), @stop_of(to))
-  proof without_runs_changes_are_legs(self, from, to)
   proof time_runs_forward(self, from, to)
   if origin == target { return staying_put(ready) }
 
@@ -78,10 +74,7 @@ pub fn Network.latest_departure(self, from: Node, to: Node, deadline: Int) -> Jo
     @is_worthwhile(from, to, journey) and journey.arrives <= deadline
   }
 
-  claim if succeeds and result is some(journey) { @has_fewest_changes(from, to, journey) }
-  claim if succeeds and @runs.is_empty() and result is some(journey) {
-    @has_fewest_legs(from, to, journey)
-  }
+  claim if succeeds and result is some(journey) { @is_most_direct(from, to, journey) }
 
   claim if succeeds {
     every other: Journey {
@@ -92,7 +85,6 @@ pub fn Network.latest_departure(self, from: Node, to: Node, deadline: Int) -> Jo
   }
 
   (origin, target) = (@stop_of(from), @stop_of(to))
-  proof without_runs_changes_are_legs(self, from, to)
   proof time_runs_forward(self, from, to)
   if origin == target { return staying_put(deadline) }
 
@@ -118,11 +110,7 @@ pub fn Network.profile(self, from: Node, to: Node, first: Int, last: Int) -> Lis
   }
 
   claim if succeeds {
-    every journey in result { @has_fewest_changes(from, to, journey) }
-  }
-
-  claim if succeeds and @runs.is_empty() {
-    every journey in result { @has_fewest_legs(from, to, journey) }
+    every journey in result { @is_most_direct(from, to, journey) }
   }
 
   claim if succeeds and from == to { result.is_empty() }
@@ -138,7 +126,6 @@ pub fn Network.profile(self, from: Node, to: Node, first: Int, last: Int) -> Lis
   }
 
   (origin, target) = (@stop_of(from), @stop_of(to))
-  proof without_runs_changes_are_legs(self, from, to)
   if origin == target or last < first { return [] }
 
   // The first arrival of what leaves after the period beats everything that arrives later.
@@ -165,10 +152,7 @@ pub fn Network.quickest(
     @is_journey(from, to, journey) and journey.departs >= ready and journey.arrives <= deadline
   }
 
-  claim if succeeds and result is some(journey) { @has_fewest_changes(from, to, journey) }
-  claim if succeeds and @runs.is_empty() and result is some(journey) {
-    @has_fewest_legs(from, to, journey)
-  }
+  claim if succeeds and result is some(journey) { @is_most_direct(from, to, journey) }
 
   claim if succeeds {
     every other: Journey {
@@ -182,7 +166,6 @@ pub fn Network.quickest(
   }
 
   (origin, target) = (@stop_of(from), @stop_of(to))
-  proof without_runs_changes_are_legs(self, from, to)
   proof time_runs_forward(self, from, to)
   if deadline < ready { return none }
   if origin == target { return staying_put(ready) }

@@ -81,7 +81,7 @@ pub spec fn Network.has_fewest_changes(self, from: Node, to: Node, journey: Jour
   }
 }
 
-// Whether no journey with the same times has fewer legs. With no runs, that's the same thing.
+// Whether no journey with the same times has fewer legs.
 pub spec fn Network.has_fewest_legs(self, from: Node, to: Node, journey: Journey) -> Bool {
   every other: Journey {
     if @is_journey(from, to, other)
@@ -90,6 +90,12 @@ pub spec fn Network.has_fewest_legs(self, from: Node, to: Node, journey: Journey
       journey.legs.size <= other.legs.size
     }
   }
+}
+
+// Whether a journey has the fewest changes for its times, and with no runs, the fewest legs too.
+pub spec fn Network.is_most_direct(self, from: Node, to: Node, journey: Journey) -> Bool {
+  @has_fewest_changes(from, to, journey)
+    and if @runs.is_empty() { @has_fewest_legs(from, to, journey) }
 }
 
 // Whether one journey can be caught after another, by a change or by carrying on with its vehicle.

@@ -116,7 +116,7 @@ fn Search.next_journey(edit self, target: Size, limit: Int) -> Journey? {
   }
 
   claim if result is some(journey) {
-    @network.has_fewest_changes(
+    @network.is_most_direct(
       @network.change_times.key_at(@origin),
       @network.change_times.key_at(target),
       journey,
@@ -125,6 +125,7 @@ fn Search.next_journey(edit self, target: Size, limit: Int) -> Journey? {
 
   claim if result is some(journey) { journey.legs.size <= @taken.size - old @taken.size }
 
+  proof without_runs_changes_are_legs(@network, @origin, target)
   before = @best[target]?.arrives
   while @previous_departure() is some(departs) and departs >= limit {
     invariant @is_settled() and @has_same_goal(old self) and @ready <= old @ready
@@ -455,7 +456,7 @@ fn Network.worthwhile_journeys(
     @is_worthwhile(from, to, journey) and journey.departs >= ready and journey.arrives <= deadline
   }
 
-  claim every journey in result { @has_fewest_changes(from, to, journey) }
+  claim every journey in result { @is_most_direct(from, to, journey) }
   claim result.strictly_sorted((a, b) => a.departs < b.departs)
   claim every other: Journey {
     if @is_journey(from, to, other) and other.departs >= ready and other.arrives <= deadline {

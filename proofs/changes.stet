@@ -247,14 +247,16 @@ proof fn every_step_is_a_change<Node: Key + Copy + Owned>(network: Network<Node>
 // With no runs, a journey to another node that has the fewest changes has the fewest legs.
 proof fn without_runs_changes_are_legs<Node: Key + Copy + Owned>(
   network: Network<Node>,
-  from: Node,
-  to: Node,
+  origin: Size,
+  target: Size,
 ) {
+  require origin < network.change_times.size, target < network.change_times.size, origin != target
+
+  spec from = network.change_times.key_at(origin)
+  spec to = network.change_times.key_at(target)
   claim every journey: Journey {
-    if network.runs.is_empty() and from != to and network.has_fewest_changes(from, to, journey) {
-      network.has_fewest_legs(from, to, journey)
-    }
+    if network.has_fewest_changes(from, to, journey) { network.is_most_direct(from, to, journey) }
   } by {
-    every_step_is_a_change(network, journey.legs)
+    if network.runs.is_empty() { every_step_is_a_change(network, journey.legs) }
   }
 }
