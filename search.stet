@@ -130,6 +130,7 @@ fn Search.next_journey(edit self, target: Size, limit: Int) -> Journey? {
   while @previous_departure() is some(departs) and departs >= limit {
     invariant @is_settled() and @has_same_goal(old self) and @ready <= old @ready
     invariant @bound(target) == (old self).bound(target) and @ready >= min(limit, old @ready)
+    invariant @taken.size >= old @taken.size
     decreases @ready - Int.min_value()
 
     proof nothing_is_missed(self, target)
@@ -138,6 +139,9 @@ fn Search.next_journey(edit self, target: Size, limit: Int) -> Journey? {
     if @best[target] is some(best) and some(best.arrives) != before {
       proof nothing_is_missed(self, target)
       proof best_has_fewest_changes(self, earlier.steps.size, target, best)
+
+      // The journey's legs were all taken for this departure.
+      prove @steps[best.step].legs <= @taken.size - earlier.taken.size
       return Journey { departs, arrives: best.arrives, legs: @legs_to(best.step) }
     }
   }
