@@ -1,7 +1,7 @@
 // Runs each query on large networks, and checks the answers and how long they took.
 import journeys { Connection, Network }
 import random
-import ./speed { Stopwatch, change_times_by, confirm, confirm_speed, headway, line, line_end }
+import ./timing { Stopwatch, change_times_by, confirm, confirm_speed, headway, line, line_end }
 
 const day = 86_400
 const side = 100
@@ -325,7 +325,7 @@ fn try_long_timetable(are_runs_listed: Bool) {
   Console.print("  all of them: {watch.elapsed()}")
 }
 
-fn main() {
+pub fn try_all() {
   try_city(city(), [])
   for length in [2, side] {
     (connections, runs) = bus_city(length)

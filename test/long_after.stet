@@ -1,7 +1,7 @@
 // Checks that a stopover isn't slowed by the part of the timetable that lies long after it arrives.
 import journeys { Connection, Journey, Network, StopoverJourney }
 import random
-import ./speed { Stopwatch, change_times_by, confirm, confirm_speed, line, line_end }
+import ./timing { Stopwatch, change_times_by, confirm, confirm_speed, line, line_end }
 
 // A query may take this many times as long once that part is added. Bisecting the longer lists
 // takes up to 4 times as long, and reading them takes thousands.
@@ -128,7 +128,7 @@ fn compare(label: Str, short: Duration, long: Duration) {
   confirm_speed(long, short * slowdown_allowed)
 }
 
-fn main() {
+pub fn try_all() {
   compare("The first run of a line", time_first_run(20), time_first_run(200_000))
   for later in Later.all {
     for seed in 0..6 {
