@@ -130,7 +130,6 @@ fn Search.next_journey(edit self, target: Size, limit: Int) -> Journey? {
   while @previous_departure() is some(departs) and departs >= limit {
     invariant @is_settled() and @has_same_goal(old self) and @ready <= old @ready
     invariant @bound(target) == (old self).bound(target) and @ready >= min(limit, old @ready)
-    invariant @taken.size >= old @taken.size
     decreases @ready - Int.min_value()
 
     proof nothing_is_missed(self, target)
@@ -246,8 +245,6 @@ fn Search.follow_steps(edit self, resumed: ProofOnly<Search<Node>>) {
     // Once the queue is empty, these bring the search to rest.
     invariant @is_sound() and @is_thorough() and @taken_from[@origin] <= @ready
     invariant @only_adds_to(old self) and @has_room_for_legs(resumed, 0)
-    invariant @followed >= old @followed
-    invariant every at in old @steps.size..@steps.size { @steps[at].previous is not none }
 
     // Steps are followed in order of their rides, so each arrival is first found with the fewest.
     invariant is_in_layers(@steps, start, @followed)

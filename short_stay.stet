@@ -134,7 +134,6 @@ fn ShortStay.soonest_arrival(self, vehicles: [Vehicle], deadline: Int) -> Int? {
       and any way_on: Journey { @is_way_on(vehicles, way_on) and way_on.arrives == arrives }
   }
 
-  proof ways_on_run_forward(self)
   var search = Search.new(@network, @stopover, deadline)
   if @change_ends() <= deadline { search.leave_from(Int(@change_ends())) }
   search.leave_by(vehicles)
@@ -152,7 +151,6 @@ fn ShortStay.best_way_on(self, vehicles: [Vehicle], arrives: Int) -> Journey? {
     if @is_way_on(vehicles, way_on) and way_on.arrives <= arrives { result is not none }
   }
 
-  proof ways_on_run_forward(self)
   var search = Search.new(@network, @stopover, arrives)
   if @change_ends() <= arrives
       and search.next_journey(@target, Int(@change_ends())) is some(by_change) {
@@ -175,7 +173,6 @@ fn ShortStay.best_way_on(self, vehicles: [Vehicle], arrives: Int) -> Journey? {
     if search.best[@target] is some(best) { return search.trace_back(best.step) }
   }
 
-  prove every vehicle in vehicles { search.has_got_on(vehicle.next) }
   proof nothing_is_missed(search, @target)
   none
 }

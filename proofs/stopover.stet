@@ -141,7 +141,6 @@ proof fn waiting_vehicles_can_be_boarded<Node: Key + Copy + Owned>(
       and is_catchable(network, asked.stopover, [], vehicle.next, none)
   } by {
     staying_is_real(network, search.steps[vehicle.step].connection, vehicle.next)
-    staying_is_the_next_slot(network, search.steps[vehicle.step].connection, vehicle.next)
   }
 }
 
